@@ -1,0 +1,87 @@
+// Routes. Only this module can build one, so its claims hold of every route in the program.
+
+// A radio's position in the scenario's list of radios.
+pub type RadioId = Size
+
+// The hop between two radios. It works in both directions, or in neither.
+pub data Link { from: RadioId, to: RadioId }
+
+pub fn Link.joins(self, a: RadioId, b: RadioId) -> Bool {
+  (@from == a and @to == b) or (@from == b and @to == a)
+}
+
+pub type Route { pub readonly radios: List<RadioId> }
+  claim @radios.size > 0
+  // No route names a radio twice.
+  claim every j in 0..@radios.size {
+    every i in 0..j { @radios[i] != @radios[j] }
+  }
+
+// The route of something that hasn't left this radio yet.
+pub fn Route.at(radio: RadioId) -> Route { Route { radios: [radio] } }
+
+pub fn Route.first(self) -> RadioId { @radios[0] }
+
+pub fn Route.last(self) -> RadioId { @radios[@radios.size - 1] }
+
+pub fn Route.hops(self) -> Size { @radios.size - 1 }
+
+pub fn Route.up_to(self, position: Int) -> Route {
+  require 0 <= position < @radios.size
+
+  Route { radios: copy @radios[..position + 1] }
+}
+
+pub fn Route.onward_from(self, position: Int) -> Route {
+  require 0 <= position < @radios.size
+
+  Route { radios: copy @radios[position..] }
+}
+
+pub fn Route.reversed(self) -> Route { Route { radios: @radios.reversed() } }
+
+// Adds a radio at the end. Returns none if the route already names it.
+pub fn Route.extended(self, radio: RadioId) -> Route? {
+  claim (result is none) == @radios.has(radio)
+  claim if result is some(longer) { longer.radios == @radios + [radio] }
+
+  if @radios.has(radio) { return none }
+  Route { radios: @radios + [radio] }
+}
+
+// Carries on by a route that starts where this one ends. Returns none if it starts elsewhere, or
+// leads back through this one.
+pub fn Route.joined(self, onward: Route) -> Route? {
+  claim if result is some(whole) { whole.radios == @radios + onward.radios[1..] }
+
+  rest = onward.radios[1..]
+  if onward.first() != @last() or rest.any(radio => @radios.has(radio)) { return none }
+  Route { radios: @radios + rest }
+}
+
+// The position from which the route crosses the link, in either direction.
+pub fn Route.find_link(self, link: Link) -> Size? {
+  for position in 0..@hops() {
+    if link.joins(@radios[position], @radios[position + 1]) { return position }
+  }
+
+  none
+}
+
+// What a listener can learn when it hears a speaker on this route. It's one hop from the speaker,
+// so it can follow the route from there in both directions. Each fragment starts at the listener.
+pub fn Route.fragments(self, speaker: RadioId, listener: RadioId) -> List<Route> {
+  position = @radios.find(speaker) else return []
+  var fragments = List<Route>()
+  for branch in [@up_to(position).reversed(), @onward_from(position)] {
+    // A branch that passes through the listener gives two fragments, so that neither is a loop.
+    if branch.radios.find(listener) is some(own) {
+      fragments.push(Route { radios: [listener] + branch.radios[..own] })
+      fragments.push(branch.onward_from(own))
+    } else {
+      fragments.push(Route { radios: [listener] + branch.radios })
+    }
+  }
+
+  fragments
+}
