@@ -1,0 +1,69 @@
+import ./helpers { route_of }
+
+fn cache_of(routes: [List<RadioId>]) -> Cache {
+  var cache = Cache {}
+  for radios in routes { cache.learn(route_of(radios)) }
+  cache
+}
+
+test "a route that begins another isn't kept beside it" {
+  expect cache_of([[0], [0, 1], [0, 1, 2, 3], [0, 1, 2]]).routes == [route_of([0, 1, 2, 3])]
+}
+
+test "the shortest way wins, and then the newest" {
+  cache = cache_of([[0, 1, 9, 8], [0, 2, 9], [0, 3, 4, 9]])
+  expect cache.complete(Route.at(0), 9) == route_of([0, 2, 9])
+  expect cache.complete(Route.at(0), 7) is none
+}
+
+test "a way that leads back through the route so far is passed over" {
+  cache = cache_of([[0, 1, 9], [0, 3, 4, 9]])
+  expect cache.complete(route_of([1, 0]), 9) == route_of([1, 0, 3, 4, 9])
+  expect cache.complete(route_of([4, 1, 0]), 9) is none
+}
+
+test "a cut shortens every route that crosses the link, whichever way" {
+  var cache = cache_of([[0, 1, 2, 3], [0, 4, 2, 1, 5], [0, 6, 2]])
+  cache.cut(Link { from: 1, to: 2 })
+  expect cache.routes == [route_of([0, 6, 2]), route_of([0, 1]), route_of([0, 4, 2])]
+}
+
+type Other = Int where 1 <= it <= 4
+type Step = learn(List<Other>) | cut(from: Other, to: Other) | cut_first_hop(Other)
+
+fn crosses(radios: [RadioId], a: RadioId, b: RadioId) -> Bool {
+  (any i in 1..radios.size { [radios[i - 1], radios[i]].sorted() == [a, b].sorted() })
+}
+
+// The model spells out every beginning of every route, so a cut only has to drop some of them.
+test "agrees with a plain list of everything that's known" (steps: List<Step>, passed: Other) {
+  var cache = Cache {}, known = List<List<RadioId>>()
+  for step in steps {
+    match step {
+      :learn(others) => {
+        var radios: List<RadioId> = [0]
+        for other in others {
+          radios.push_unique(other)
+          known.push(radios)
+        }
+
+        cache.learn(route_of(radios))
+      }
+      :cut(from, to) => {
+        cache.cut(Link { from, to })
+        known.retain(radios => not crosses(radios, from, to))
+      }
+      :cut_first_hop(to) => {
+        cache.cut(Link { from: 0, to })
+        known.retain(radios => not crosses(radios, 0, to))
+      }
+    }
+
+    for target in 1..=4 {
+      ways = known.filter(radios => radios.last() == target and not radios.has(passed))
+      found = cache.complete(route_of([passed, 0]), target)
+      expect found.map(whole => Int(whole.hops())) == ways.map(way => Int(way.size)).min()
+      if found is some(whole) { expect ways.has(copy whole.radios[1..]) }
+    }
+  }
+}
