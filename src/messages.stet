@@ -1,0 +1,28 @@
+// What goes over the air.
+import ./route { RadioId, Route }
+
+// How long one transmission takes.
+pub const hop_time = 10ms
+
+// A packet's position among all of the user's packets.
+pub type PacketId = Size
+
+pub data DiscoveryId { sender: RadioId, number: Size }
+
+// A discovery floods one request after another, and `attempt` counts them from 0.
+pub data RequestId { discovery: DiscoveryId, attempt: Size }
+
+// A broadcast that asks the way to `target`, and goes at most `radius` hops. `path` has the radios
+// that it has passed, from its sender to the one that's speaking.
+pub data Request { id: RequestId, target: RadioId, radius: Size, path: Route }
+
+pub type Body = packet(PacketId) | reply(request: RequestId, found: Route)
+
+// A body that follows a route. It's crossing the hop that starts at position `hop`.
+pub data Envelope { route: Route, hop: Size, body: Body } where hop < route.hops()
+
+pub fn Envelope.speaker(self) -> RadioId { @route.radios[@hop] }
+
+pub fn Envelope.addressee(self) -> RadioId { @route.radios[@hop + 1] }
+
+pub type Message = request(Request) | envelope(Envelope)
