@@ -3,7 +3,9 @@ import ./route { Link, RadioId, Route }
 
 // Each route stands for its beginnings too, so one that begins another isn't kept. The oldest
 // comes first.
-pub type Cache { pub readonly routes: List<Route> = [] }
+pub type Cache { pub readonly routes: List<Route> }
+
+pub fn Cache.new() -> Cache { Cache { routes: [] } }
 
 pub fn Cache.learn(edit self, route: Route) {
   if route.hops() == 0 or @routes.any(known => known.radios.starts_with(route.radios)) { return }

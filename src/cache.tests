@@ -1,7 +1,7 @@
 import ./helpers { route_of }
 
 fn cache_of(routes: [List<RadioId>]) -> Cache {
-  var cache = Cache {}
+  var cache = Cache()
   for radios in routes { cache.learn(route_of(radios)) }
   cache
 }
@@ -37,7 +37,7 @@ fn crosses(radios: [RadioId], a: RadioId, b: RadioId) -> Bool {
 
 // The model spells out every beginning of every route, so a cut only has to drop some of them.
 test "agrees with a plain list of everything that's known" (steps: List<Step>, passed: Other) {
-  var cache = Cache {}, known = List<List<RadioId>>()
+  var cache = Cache(), known = List<List<RadioId>>()
   for step in steps {
     match step {
       :learn(others) => {

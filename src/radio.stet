@@ -1,0 +1,171 @@
+// The rules that each radio follows. A radio knows nothing of positions, clocks or other radios'
+// memories: it's handed one event at a time, and answers with what it wants done.
+import ./cache { Cache }
+import ./messages { Body, DiscoveryId, Envelope, Message, PacketId, Request, RequestId }
+import ./route { RadioId, Route }
+import ./search { Search }
+
+pub type Event =
+  | send(packet: PacketId, target: RadioId)
+  | heard(Message)  // whoever it was meant for
+  | woke(Timer)
+
+// Set when a request goes out, in case nobody answers it.
+pub data Timer { target: RadioId, request: RequestId, wait: Duration }
+
+// Something that happened to a packet at this radio.
+pub type Step = waits(DiscoveryId) | sent(Route) | relayed | delivered | no_route_found
+
+pub type Progress = started(target: RadioId) | found(Route) | gave_up
+
+// The radio's account of what it did. Notes are for the report, and don't go over the air.
+pub type Note = packet(PacketId, Step) | discovery(DiscoveryId, Progress)
+
+pub data Output {
+  requests: List<Request> = [],
+  envelopes: List<Envelope> = [],
+  timers: List<Timer> = [],
+  notes: List<Note> = [],
+}
+
+pub type Radio {
+  pub readonly id: RadioId,
+  widest_radius: Size,
+  pub readonly cache: Cache = Cache(),
+  seen: Set<RequestId> = Set(),
+  searches: Map<RadioId, Search> = Map(),  // by target
+  discoveries_started: Size = 0,
+}
+
+// `widest_radius` is the most hops that a route in this network could have.
+pub fn Radio.new(id: RadioId, widest_radius: Size) -> Radio { Radio { id, widest_radius } }
+
+pub fn Radio.handle(edit self, event: Event) -> Output {
+  var out = Output {}
+  match event {
+    :send(packet, target) => @send(packet, target, edit out)
+    :heard(message) => {
+      match message {
+        :request(request) => @hear_request(request, edit out)
+        :envelope(envelope) => @hear_envelope(envelope, edit out)
+      }
+
+      @finish_searches(edit out)
+    }
+    :woke(timer) => @wake(timer, edit out)
+  }
+
+  out
+}
+
+fn Radio.route_to(self, target: RadioId) -> Route? { @cache.complete(Route.at(@id), target) }
+
+fn Radio.learn(edit self, route: Route, speaker: RadioId) {
+  for fragment in route.fragments(speaker, listener: @id) { @cache.learn(fragment) }
+}
+
+fn Radio.send(edit self, packet: PacketId, target: RadioId, edit out: Output) {
+  require target != @id
+
+  if edit @searches.get(target) is some(search) {
+    search.add(packet)
+    out.notes.push(:packet(packet, :waits(search.request.discovery)))
+  } else if @route_to(target) is some(route) {
+    out.launch(packet, route)
+  } else {
+    @start_search(target, [packet], edit out)
+  }
+}
+
+fn Radio.start_search(edit self, target: RadioId, packets: [PacketId], edit out: Output) {
+  discovery = DiscoveryId { sender: @id, number: @discoveries_started }
+  @discoveries_started += 1
+  out.notes.push(:discovery(discovery, :started(target)))
+  for packet in packets { out.notes.push(:packet(packet, :waits(discovery))) }
+
+  search = Search(discovery, @widest_radius, packets)
+  out.ask(@id, target, search)
+  @searches[target] = search
+}
+
+fn Radio.wake(edit self, timer: Timer, edit out: Output) {
+  // Timers aren't canceled, so this one's search may be over.
+  edit search = @searches.get(timer.target) else return
+  if search.request != timer.request { return }
+  if search.advance() {
+    out.ask(@id, timer.target, search)
+    return
+  }
+
+  out.notes.push(:discovery(search.request.discovery, :gave_up))
+  for packet in search.asked_for { out.notes.push(:packet(packet, :no_route_found)) }
+
+  // The network may have changed since the last request, so packets that came later get their own.
+  latecomers = copy search.latecomers
+  @searches.swap_remove(timer.target)
+  if not latecomers.is_empty() { @start_search(timer.target, latecomers, edit out) }
+}
+
+// Any route ends a search, whether it came in a reply or was overheard.
+fn Radio.finish_searches(edit self, edit out: Output) {
+  for target in @searches.keys() {
+    route = @route_to(target) else continue
+    search = @searches.swap_remove(target) else panic("a search is only finished once")
+    out.notes.push(:discovery(search.request.discovery, :found(route)))
+    for packet in search.packets() { out.launch(packet, route) }
+  }
+}
+
+fn Radio.hear_request(edit self, request: Request, edit out: Output) {
+  @learn(request.path, speaker: request.path.last())
+  path = request.path.extended(@id) else return
+
+  // The target answers every copy, so that the sender and the relays have spare routes.
+  if request.target == @id {
+    out.post(path.reversed(), :reply(request.id, path))
+    return
+  }
+
+  if @seen.has(request.id) { return }
+  @seen.add(request.id)
+  if @cache.complete(path, request.target) is some(found) {
+    out.post(path.reversed(), :reply(request.id, found))
+  } else if path.hops() < request.radius {
+    out.requests.push(Request { ..request, path })
+  }
+}
+
+fn Radio.hear_envelope(edit self, envelope: Envelope, edit out: Output) {
+  // A reply retraces the start of the route that it carries, so that one says it all.
+  lesson = match envelope.body {
+    :packet(_) => envelope.route
+    :reply(_, found) => found
+  }
+
+  @learn(lesson, envelope.speaker())
+  if envelope.addressee() != @id { return }
+
+  has_arrived = envelope.route.last() == @id
+  if not has_arrived {
+    out.envelopes.push(Envelope { ..envelope, hop: envelope.hop + 1 })
+  }
+
+  if envelope.body is :packet(packet) {
+    out.notes.push(:packet(packet, if has_arrived { :delivered } else { :relayed }))
+  }
+}
+
+fn Output.ask(edit self, sender: RadioId, target: RadioId, search: Search) {
+  id = search.request
+  @requests.push(Request { id, target, radius: search.radius, path: Route.at(sender) })
+  @timers.push(Timer { target, request: id, wait: search.wait() })
+}
+
+fn Output.post(edit self, route: Route, body: Body) {
+  @envelopes.push(Envelope { route, hop: 0, body })
+}
+
+fn Output.launch(edit self, packet: PacketId, route: Route) {
+  @notes.push(:packet(packet, :sent(route)))
+  @post(route, :packet(packet))
+}

@@ -1,0 +1,90 @@
+import ./helpers { route_of }
+
+const discovery = DiscoveryId { sender: 0, number: 0 }
+const first_request = RequestId { discovery, attempt: 0 }
+
+fn request_by(path: [RadioId], radius: Size = 8, attempt: Size = 0) -> Request {
+  Request { id: RequestId { discovery, attempt }, target: 9, radius, path: route_of(path) }
+}
+
+fn envelope_on(route: [RadioId], hop: Size, body: Body = :packet(7)) -> Envelope {
+  Envelope { route: route_of(route), hop, body }
+}
+
+fn Radio.hears(edit self, request: Request) -> Output { @handle(:heard(:request(request))) }
+
+fn Radio.gets(edit self, envelope: Envelope) -> Output { @handle(:heard(:envelope(envelope))) }
+
+test "a sender asks its neighbors first, and widens when nobody answers" {
+  var radio = Radio(0, widest_radius: 8)
+  first = radio.handle(:send(7, 9))
+  expect first.requests == [request_by([0], radius: 1)]
+  expect radio.handle(:send(8, 9)) == Output { notes: [:packet(8, :waits(discovery))] }
+  expect radio.handle(:woke(first.timers[0])).requests == [request_by([0], radius: 2, attempt: 1)]
+}
+
+test "a reply releases the waiting packets in order, and ends the search" {
+  var radio = Radio(0, widest_radius: 8)
+  first = radio.handle(:send(7, 9))
+  _ = radio.handle(:send(8, 9))
+  out = radio.gets(envelope_on([9, 1, 0], 1, :reply(first_request, route_of([0, 1, 9]))))
+  expect out.envelopes == [envelope_on([0, 1, 9], 0), envelope_on([0, 1, 9], 0, :packet(8))]
+  expect radio.handle(:woke(first.timers[0])) == Output {}
+}
+
+test "a packet that came after the last request gets a discovery of its own" {
+  var radio = Radio(0, widest_radius: 1)
+  var timer = radio.handle(:send(7, 9)).timers[0]
+  for _ in 0..3 { timer = radio.handle(:woke(timer)).timers[0] }
+  _ = radio.handle(:send(8, 9))
+  second = DiscoveryId { sender: 0, number: 1 }
+  expect radio.handle(:woke(timer)).notes == [
+    :discovery(discovery, :gave_up),
+    :packet(7, :no_route_found),
+    :discovery(second, :started(9)),
+    :packet(8, :waits(second)),
+  ]
+}
+
+test "a relay adds its name, and forwards each request once" {
+  var radio = Radio(3, widest_radius: 8)
+  expect radio.hears(request_by([0, 1])).requests == [request_by([0, 1, 3])]
+  expect radio.hears(request_by([0, 2])) == Output {}
+  expect radio.hears(request_by([0, 2], attempt: 1)).requests == [request_by([0, 2, 3], attempt: 1)]
+}
+
+test "a request stops at its radius" {
+  var radio = Radio(3, widest_radius: 8)
+  expect radio.hears(request_by([0, 1], radius: 2)) == Output {}
+}
+
+test "the target answers every copy" {
+  var radio = Radio(9, widest_radius: 8)
+  for relay in [1, 2] {
+    reply = envelope_on([9, relay, 0], 0, :reply(first_request, route_of([0, relay, 9])))
+    expect radio.hears(request_by([0, relay])) == Output { envelopes: [reply] }
+  }
+}
+
+test "a bystander keeps quiet, and later uses what it overheard" {
+  var radio = Radio(3, widest_radius: 8)
+  expect radio.gets(envelope_on([4, 5, 6, 9], 1)) == Output {}
+  expect radio.handle(:send(7, 4)).envelopes == [envelope_on([3, 5, 4], 0)]
+
+  reply = envelope_on([3, 0], 0, :reply(first_request, route_of([0, 3, 5, 6, 9])))
+  expect radio.hears(request_by([0])) == Output { envelopes: [reply] }
+}
+
+test "a relay doesn't answer with a route that would loop" {
+  var radio = Radio(3, widest_radius: 8)
+  _ = radio.gets(envelope_on([1, 9], 0))
+  expect radio.hears(request_by([0, 1])) == Output { requests: [request_by([0, 1, 3])] }
+}
+
+test "a packet is passed on by a relay, and kept by its destination" {
+  var relay = Radio(1, widest_radius: 8), destination = Radio(9, widest_radius: 8)
+  expect relay.gets(envelope_on([0, 1, 9], 0))
+    == Output { envelopes: [envelope_on([0, 1, 9], 1)], notes: [:packet(7, :relayed)] }
+  expect destination.gets(envelope_on([0, 1, 9], 0)) == Output {}
+  expect destination.gets(envelope_on([0, 1, 9], 1)) == Output { notes: [:packet(7, :delivered)] }
+}
