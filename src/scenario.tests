@@ -1,0 +1,51 @@
+const two_radios = "radio ann 0 0\nradio bob -30 40\n"
+
+fn cues_in(lines: Str) -> List<Cue> { parse(two_radios + lines).cues }
+
+test "reads radios and the range, past comments and blank lines" {
+  expect parse("# A pair.\r\n\n  range\t50  # meters\n{two_radios}") == Scenario {
+    range: 50,
+    stations: [
+      Station { name: "ann", position: Point { x: 0, y: 0 } },
+      Station { name: "bob", position: Point { x: -30, y: 40 } },
+    ],
+    cues: [],
+  }
+
+  expect parse("") == Scenario { range: 100, stations: [], cues: [] }
+}
+
+test "cues are put in order of time, and ties stay as they were written" {
+  expect cues_in("at 1.5s send bob ann\nat 1500ms send ann bob\nat 0s send ann bob") == [
+    Cue { time: 0s, action: :send(0, 1) },
+    Cue { time: 1.5s, action: :send(1, 0) },
+    Cue { time: 1.5s, action: :send(0, 1) },
+  ]
+}
+
+test "repeated traffic includes its end" {
+  expect cues_in("at 1s send ann bob every 2s until 5s").map(cue => cue.time) == [1s, 3s, 5s]
+  expect cues_in("at 1s send ann bob every 2s until 4.999s").map(cue => cue.time) == [1s, 3s]
+}
+
+fn problem_in(line: Str) -> Problem? {
+  _ = cues_in(line) catch invalid { return invalid.problem }
+  none
+}
+
+expect parse("range 1\n\nrange 1") fails InvalidLine { line_number: 3, problem: :repeated_range }
+expect problem_in("radio cat 0") == :unknown_line
+expect problem_in("at 1s shout") == :unknown_action
+expect problem_in("radio a>b 0 0") == :bad_name("a>b")
+expect problem_in("radio ann 1 1") == :repeated_name("ann")
+expect problem_in("radio cat 0 1000000001") == :bad_coordinate("1000000001")
+expect problem_in("range -1") == :bad_range("-1")
+expect problem_in("at 1s send ann cat") == :unknown_radio("cat")
+expect problem_in("at 1s send ann ann") == :sent_to_itself
+expect problem_in("at 1s send ann bob every 0s until 2s") == :bad_repetition
+expect problem_in("at 3s send ann bob every 1s until 2s") == :bad_repetition
+
+test "a time needs a unit, and has to be whole milliseconds within the limit" {
+  time = each("1", "s", "-1s", "0.0005s", "1.5ms", "1000000000.001s", "99999999999999999999s")
+  expect problem_in("at {time} send ann bob") == :bad_time(time)
+}
