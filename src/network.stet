@@ -1,0 +1,91 @@
+// The simulated network. It keeps the time, carries transmissions to whoever is in range, and runs
+// until there's nothing left to happen.
+import ./history { History }
+import ./messages { Message, hop_time }
+import ./radio { Event, Radio, Timer }
+import ./route { RadioId }
+import ./scenario { Action, Scenario }
+
+type Task = finish_transmission(Message) | wake(Timer)
+
+// `order` breaks ties in time, so that a scenario always runs the same way.
+type Appointment { time: Duration, order: Size, radio: RadioId, task: Task }
+
+fn is_earlier(a: Appointment, b: Appointment) -> Bool { (a.time, a.order) < (b.time, b.order) }
+
+type Network {
+  scenario: read Scenario,
+  radios: List<Radio>,
+  history: History,
+  now: Duration = 0s,
+  agenda: Heap<Appointment> = Heap(),
+  appointments_made: Size = 0,
+}
+
+pub fn run(scenario: Scenario) -> History {
+  count = scenario.stations.size
+  var network = Network {
+    scenario,
+    radios: List.filled_by(count, id => Radio(id, widest_radius: count - 1)),
+    history: History(count),
+  }
+
+  for cue in scenario.cues {
+    while network.agenda.peek() is some(next) and next.time < cue.time { network.step() }
+    network.now = cue.time
+    network.perform(cue.action)
+  }
+
+  while not network.agenda.is_empty() { network.step() }
+  network.history
+}
+
+fn Network.perform(edit self, action: Action) {
+  match action {
+    :send(from, to) => @tell(from, :send(@history.add_packet(@now, from, to), to))
+  }
+}
+
+fn Network.step(edit self) {
+  Appointment { time, radio, task, .. } = @agenda.pop(is_earlier) else panic("something is due")
+  @now = time
+  match take task {
+    :finish_transmission(message) => @finish_transmission(radio, message)
+    :wake(timer) => @tell(radio, :woke(timer))
+  }
+}
+
+fn Network.finish_transmission(edit self, speaker: RadioId, take message: Message) {
+  event = Event.heard(message)
+  for listener in @listeners(speaker) { @tell(listener, event) }
+}
+
+fn Network.listeners(self, speaker: RadioId) -> List<RadioId> {
+  origin = @scenario.stations[speaker].position
+  var listeners = List<RadioId>()
+  for id, station in @scenario.stations {
+    if id != speaker and origin.is_within(@scenario.range, station.position) { listeners.push(id) }
+  }
+
+  listeners
+}
+
+// Hands an event to a radio, and does what it asks.
+fn Network.tell(edit self, radio: RadioId, event: Event) {
+  out = @radios[radio].handle(event)
+  for note in out.notes { @history.add_note(@now, radio, note) }
+  for request in take out.requests { @transmit(radio, :request(request)) }
+  for envelope in take out.envelopes { @transmit(radio, :envelope(envelope)) }
+  for timer in out.timers { @schedule(timer.wait, radio, :wake(timer)) }
+}
+
+fn Network.transmit(edit self, speaker: RadioId, take message: Message) {
+  @history.add_transmission(@now, speaker, message)
+  @schedule(hop_time, speaker, :finish_transmission(message))
+}
+
+fn Network.schedule(edit self, delay: Duration, radio: RadioId, take task: Task) {
+  appointment = Appointment { time: @now + delay, order: @appointments_made, radio, task }
+  @agenda.push(appointment, is_earlier)
+  @appointments_made += 1
+}

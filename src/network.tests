@@ -1,0 +1,77 @@
+import ./helpers { route_of }
+import ./history { Attempt, Journey, Tally }
+import ./radio { Step }
+
+// Each hears only the next.
+const chain = "radio a 0 0\nradio b 100 0\nradio c 200 0\nradio d 300 0\n"
+
+fn play(text: Str) -> History { run(scenario.parse(text)) }
+
+fn Journey.steps(self) -> List<(Duration, RadioId, Step)> {
+  @entries.map(entry => (entry.time, entry.radio, entry.step))
+}
+
+test "without traffic, nobody transmits" {
+  expect play(chain).tallies.all(tally => tally == Tally {})
+}
+
+test "a discovery widens until it finds the target, and the next packet needs none" {
+  record = play(chain + "at 0s send a d\nat 1s send d a")
+  [discovery] = record.discoveries.values() else panic("one discovery serves both directions")
+  expect discovery.attempts == [
+    Attempt { time: 0ms, radius: 1, requests: 1 },
+    Attempt { time: 30ms, radius: 2, requests: 2 },
+    Attempt { time: 80ms, radius: 3, requests: 3, replies: 3 },
+  ]
+
+  expect record.journeys[0].steps()[1..] == [
+    (140ms, 0, :sent(route_of([0, 1, 2, 3]))),
+    (150ms, 1, :relayed),
+    (160ms, 2, :relayed),
+    (170ms, 3, :delivered),
+  ]
+
+  expect record.journeys[1].steps()[0] == (1s, 3, :sent(route_of([3, 2, 1, 0])))
+}
+
+test "a sender gives up on a radio that no chain reaches" {
+  record = play(chain + "radio far 1000 0\nat 0s send a far")
+  expect record.journeys[0].steps().last() == (7440ms, 0, :no_route_found)
+  expect record.discoveries.values()[0].attempts.map(attempt => attempt.radius)
+    == [1, 2, 4, 4, 4, 4]
+}
+
+// A small grid, on which neighbors are in range along a side or across a corner.
+type Cell = Int where 0 <= it <= 4
+type Pick = Int where 0 <= it <= 11
+type Pause = Int where 0 <= it <= 40
+
+fn reachable_from(start: Int, cells: [(Cell, Cell)]) -> List<Int> {
+  var reached: List<Int> = [start]
+  for _ in cells {
+    for id, (x, y) in cells {
+      is_near =
+        reached.any(near => (cells[near].0 - x).abs() <= 1 and (cells[near].1 - y).abs() <= 1)
+      if is_near { reached.push_unique(id) }
+    }
+  }
+
+  reached
+}
+
+test "in a still network, a packet arrives exactly if a chain leads to its destination" (
+  cells: [(Cell, Cell); 12],
+  traffic: List<(Pause, Pick, Pick)>,
+) {
+  var text = "range 15\n", time = 0
+  for id, (x, y) in cells { text.add("radio r{id} {10 * x} {10 * y}\n") }
+  for (pause, from, to) in traffic {
+    time += 5 * pause
+    if from != to { text.add("at {time}ms send r{from} r{to}\n") }
+  }
+
+  for journey in play(text).journeys {
+    is_reachable = reachable_from(journey.from, cells).has(journey.to)
+    expect journey.entries.last()?.step == if is_reachable { :delivered } else { :no_route_found }
+  }
+}
