@@ -1,0 +1,101 @@
+// Puts a run's history into words.
+import unicode
+import ./history { Discovery, Entry, History, Journey, Tally }
+import ./route { RadioId, Route }
+import ./scenario { Station }
+
+// Turns radios' ids back into the names that the user gave them.
+pub data Names { stations: [Station] }
+
+fn Names.of(self, radio: RadioId) -> Str { @stations[radio].name }
+
+fn Names.route(self, route: Route) -> Text { route.radios.map(radio => "{@of(radio)}").join(" > ") }
+
+// The time since the start of the run, as in 1.250s.
+fn clock(time: Duration) -> Text { "{time.ms() / 1000}.{(time.ms() % 1000).zero_pad(3)}s" }
+
+fn timed_line(time: Duration, text: Str) -> Text { "{clock(time).pad_start(9)}  {text}\n" }
+
+pub fn report(history: History, names: Names) -> Text {
+  var text = ""
+  for packet, journey in history.journeys {
+    text.add("Packet {packet + 1}, {names.of(journey.from)} to {names.of(journey.to)}: ")
+    text.add("{outcome(journey)}\n")
+    for entry in journey.entries {
+      text.add(timed_line(entry.time, describe(entry, history, names)))
+    }
+
+    text.add("\n")
+  }
+
+  for id, discovery in history.discoveries {
+    text.add(
+      "Discovery {discovery.number}, {names.of(id.sender)} for {names.of(discovery.target)}: "
+    )
+    text.add(describe_discovery(discovery, names))
+    text.add("\n")
+  }
+
+  text + tally_table(history.tallies, names) + "\n" + summary(history)
+}
+
+fn outcome(journey: Journey) -> Text {
+  if journey.entries.first_where(entry => entry.step is :delivered) is some(arrival) {
+    hops = journey.entries.count(entry => entry.step is :relayed | :delivered)
+    "delivered in {arrival.time - journey.start}, over {hops.with_noun("hop", "hops")}"
+  } else {
+    "not delivered"
+  }
+}
+
+fn describe(entry: Entry, history: History, names: Names) -> Text {
+  radio = names.of(entry.radio)
+  match entry.step {
+    :waits(id) => "{radio} has no route, and waits for discovery {history.discovery(id).number}"
+    :sent(route) => "{radio} sends it by {names.route(route)}"
+    :relayed => "{radio} relays it"
+    :delivered => "{radio} receives it"
+    :no_route_found => "{radio} drops it: no route was found"
+  }
+}
+
+fn describe_discovery(discovery: Discovery, names: Names) -> Text {
+  took = discovery.end - discovery.start
+  var text = match discovery.progress {
+    :started(_) => panic("a run goes on until every discovery has ended")
+    :found(route) => "found {names.route(route)} in {took}"
+    :gave_up => "gave up after {took}"
+  }
+
+  total = discovery.attempts.sum(attempt => attempt.requests + attempt.replies)
+  text.add(", at a cost of {transmissions(total)}\n")
+  for attempt in discovery.attempts {
+    cost = "{attempt.requests} for the request, {attempt.replies} for replies"
+    text.add(timed_line(attempt.time, "radius {attempt.radius}: {cost}"))
+  }
+
+  text
+}
+
+fn tally_table(tallies: [Tally], names: Names) -> Text {
+  var rows: List<List<Text>> = [["Transmissions", "packets", "requests", "replies"]]
+  for radio, tally in tallies {
+    rows.push(["  {names.of(radio)}", "{tally.packets}", "{tally.requests}", "{tally.replies}"])
+  }
+
+  unicode.format_table(rows, [:left, :right, :right, :right])
+}
+
+fn summary(history: History) -> Text {
+  delivered =
+    history.journeys.count(journey => journey.entries.any(entry => entry.step is :delivered))
+  carrying = history.tallies.sum(tally => tally.packets)
+  finding = history.tallies.sum(tally => tally.requests + tally.replies)
+  """
+    Delivered {delivered} of {history.journeys.size.with_noun("packet", "packets")}.
+    Carrying packets took {transmissions(carrying)}, and discovery {finding}.
+
+    """
+}
+
+fn transmissions(count: Int) -> Text { count.with_noun("transmission", "transmissions") }
