@@ -20,7 +20,7 @@ pub data Discovery {
 }
 
 // How many transmissions of each kind a radio made.
-pub data Tally { packets: Size = 0, requests: Size = 0, replies: Size = 0 }
+pub data Tally { packets: Size = 0, requests: Size = 0, replies: Size = 0, errors: Size = 0 }
 
 pub type History {
   pub readonly journeys: List<Journey>,  // by PacketId
@@ -67,6 +67,7 @@ pub fn History.add_transmission(edit self, now: Duration, speaker: RadioId, mess
         @attempt(request).replies += 1
         @tallies[speaker].replies += 1
       }
+      :error(_, _) => @tallies[speaker].errors += 1
     }
   }
 }

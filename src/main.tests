@@ -19,13 +19,13 @@ test "prints journeys, discoveries and costs, from a file or standard input" wit
        1.000s  radius 1: 1 for the request, 0 for replies
        1.030s  radius 2: 2 for the request, 2 for replies
 
-    Transmissions  packets  requests  replies
-      ann                1         2        0
-      bob                1         1        1
-      cat                0         0        1
+    Transmissions  packets  requests  replies  errors
+      ann                1         2        0       0
+      bob                1         1        1       0
+      cat                0         0        1       0
 
     Delivered 1 of 1 packet.
-    Carrying packets took 2 transmissions, and discovery 5.
+    Carrying packets took 2 transmissions, discovery 5, and reporting breaks 0.
 
     """
   with_tool(() => {

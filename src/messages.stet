@@ -1,5 +1,5 @@
 // What goes over the air.
-import ./route { RadioId, Route }
+import ./route { Link, RadioId, Route }
 
 // How long one transmission takes.
 pub const hop_time = 10ms
@@ -16,7 +16,10 @@ pub data RequestId { discovery: DiscoveryId, attempt: Size }
 // that it has passed, from its sender to the one that's speaking.
 pub data Request { id: RequestId, target: RadioId, radius: Size, path: Route }
 
-pub type Body = packet(PacketId) | reply(request: RequestId, found: Route)
+pub type Body =
+  | packet(PacketId)
+  | reply(request: RequestId, found: Route)
+  | error(broken: Link, packet: PacketId)  // tells a packet's sender of a hop that failed
 
 // A body that follows a route. It's crossing the hop that starts at position `hop`.
 pub data Envelope { route: Route, hop: Size, body: Body } where hop < route.hops()
@@ -24,5 +27,7 @@ pub data Envelope { route: Route, hop: Size, body: Body } where hop < route.hops
 pub fn Envelope.speaker(self) -> RadioId { @route.radios[@hop] }
 
 pub fn Envelope.addressee(self) -> RadioId { @route.radios[@hop + 1] }
+
+pub fn Envelope.link(self) -> Link { Link { from: @speaker(), to: @addressee() } }
 
 pub type Message = request(Request) | envelope(Envelope)

@@ -2,19 +2,27 @@
 // memories: it's handed one event at a time, and answers with what it wants done.
 import ./cache { Cache }
 import ./messages { Body, DiscoveryId, Envelope, Message, PacketId, Request, RequestId }
-import ./route { RadioId, Route }
+import ./route { Link, RadioId, Route }
 import ./search { Search }
 
 pub type Event =
   | send(packet: PacketId, target: RadioId)
-  | heard(Message)  // whoever it was meant for
+  | heard(Message)        // whoever it was meant for
+  | hop_failed(Envelope)  // one that it transmitted wasn't acknowledged
   | woke(Timer)
 
 // Set when a request goes out, in case nobody answers it.
 pub data Timer { target: RadioId, request: RequestId, wait: Duration }
 
 // Something that happened to a packet at this radio.
-pub type Step = waits(DiscoveryId) | sent(Route) | relayed | delivered | no_route_found
+pub type Step =
+  | waits(DiscoveryId)
+  | sent(Route)
+  | relayed
+  | told_of_break(Link)
+  | delivered
+  | no_route_found
+  | no_substitute
 
 pub type Progress = started(target: RadioId) | found(Route) | gave_up
 
@@ -52,6 +60,7 @@ pub fn Radio.handle(edit self, event: Event) -> Output {
 
       @finish_searches(edit out)
     }
+    :hop_failed(envelope) => @recover(envelope, edit out)
     :woke(timer) => @wake(timer, edit out)
   }
 
@@ -138,11 +147,12 @@ fn Radio.hear_request(edit self, request: Request, edit out: Output) {
 fn Radio.hear_envelope(edit self, envelope: Envelope, edit out: Output) {
   // A reply retraces the start of the route that it carries, so that one says it all.
   lesson = match envelope.body {
-    :packet(_) => envelope.route
+    :packet(_) | :error(_, _) => envelope.route
     :reply(_, found) => found
   }
 
   @learn(lesson, envelope.speaker())
+  if envelope.body is :error(broken, _) { @cache.cut(broken) }
   if envelope.addressee() != @id { return }
 
   has_arrived = envelope.route.last() == @id
@@ -150,9 +160,31 @@ fn Radio.hear_envelope(edit self, envelope: Envelope, edit out: Output) {
     out.envelopes.push(Envelope { ..envelope, hop: envelope.hop + 1 })
   }
 
-  if envelope.body is :packet(packet) {
-    out.notes.push(:packet(packet, if has_arrived { :delivered } else { :relayed }))
+  match envelope.body {
+    :packet(packet) =>
+      out.notes.push(:packet(packet, if has_arrived { :delivered } else { :relayed }))
+    :reply(_, _) => {}
+    :error(broken, packet) => if has_arrived {
+      out.notes.push(:packet(packet, :told_of_break(broken)))
+    }
   }
+}
+
+fn Radio.recover(edit self, envelope: Envelope, edit out: Output) {
+  broken = envelope.link()
+  @cache.cut(broken)
+
+  // A lost reply is made up for by the next request, and a lost error by the next packet's.
+  :packet(packet) = envelope.body else return
+  target = envelope.route.last()
+  if envelope.hop == 0 {
+    @send(packet, target, edit out)
+    return
+  }
+
+  so_far = envelope.route.up_to(envelope.hop)
+  out.post(so_far.reversed(), :error(broken, packet))
+  out.notes.push(:packet(packet, :no_substitute))
 }
 
 fn Output.ask(edit self, sender: RadioId, target: RadioId, search: Search) {

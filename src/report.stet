@@ -1,7 +1,7 @@
 // Puts a run's history into words.
 import unicode
 import ./history { Discovery, Entry, History, Journey, Tally }
-import ./route { RadioId, Route }
+import ./route { Link, RadioId, Route }
 import ./scenario { Station }
 
 // Turns radios' ids back into the names that the user gave them.
@@ -10,6 +10,8 @@ pub data Names { stations: [Station] }
 fn Names.of(self, radio: RadioId) -> Str { @stations[radio].name }
 
 fn Names.route(self, route: Route) -> Text { route.radios.map(radio => "{@of(radio)}").join(" > ") }
+
+fn Names.link(self, link: Link) -> Text { "{@of(link.from)} > {@of(link.to)}" }
 
 // The time since the start of the run, as in 1.250s.
 fn clock(time: Duration) -> Text { "{time.ms() / 1000}.{(time.ms() % 1000).zero_pad(3)}s" }
@@ -54,8 +56,10 @@ fn describe(entry: Entry, history: History, names: Names) -> Text {
     :waits(id) => "{radio} has no route, and waits for discovery {history.discovery(id).number}"
     :sent(route) => "{radio} sends it by {names.route(route)}"
     :relayed => "{radio} relays it"
+    :told_of_break(link) => "{radio} hears that {names.link(link)} is broken"
     :delivered => "{radio} receives it"
     :no_route_found => "{radio} drops it: no route was found"
+    :no_substitute => "{radio} drops it: it knows no substitute route"
   }
 }
 
@@ -78,12 +82,13 @@ fn describe_discovery(discovery: Discovery, names: Names) -> Text {
 }
 
 fn tally_table(tallies: [Tally], names: Names) -> Text {
-  var rows: List<List<Text>> = [["Transmissions", "packets", "requests", "replies"]]
+  var rows: List<List<Text>> = [["Transmissions", "packets", "requests", "replies", "errors"]]
   for radio, tally in tallies {
-    rows.push(["  {names.of(radio)}", "{tally.packets}", "{tally.requests}", "{tally.replies}"])
+    counts = [tally.packets, tally.requests, tally.replies, tally.errors].map(count => "{count}")
+    rows.push(["  {names.of(radio)}"] + counts)
   }
 
-  unicode.format_table(rows, [:left, :right, :right, :right])
+  unicode.format_table(rows, [:left, :right, :right, :right, :right])
 }
 
 fn summary(history: History) -> Text {
@@ -91,9 +96,10 @@ fn summary(history: History) -> Text {
     history.journeys.count(journey => journey.entries.any(entry => entry.step is :delivered))
   carrying = history.tallies.sum(tally => tally.packets)
   finding = history.tallies.sum(tally => tally.requests + tally.replies)
+  errors = history.tallies.sum(tally => tally.errors)
   """
     Delivered {delivered} of {history.journeys.size.with_noun("packet", "packets")}.
-    Carrying packets took {transmissions(carrying)}, and discovery {finding}.
+    Carrying packets took {transmissions(carrying)}, discovery {finding}, and reporting breaks {errors}.
 
     """
 }
