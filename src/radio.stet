@@ -19,6 +19,7 @@ pub type Step =
   | waits(DiscoveryId)
   | sent(Route)
   | relayed
+  | salvaged(Route)
   | told_of_break(Link)
   | delivered
   | no_route_found
@@ -184,7 +185,14 @@ fn Radio.recover(edit self, envelope: Envelope, edit out: Output) {
 
   so_far = envelope.route.up_to(envelope.hop)
   out.post(so_far.reversed(), :error(broken, packet))
-  out.notes.push(:packet(packet, :no_substitute))
+
+  // The new route keeps the hops that are done, so the packet never comes back to a radio.
+  if @cache.complete(so_far, target) is some(route) {
+    out.notes.push(:packet(packet, :salvaged(route)))
+    out.envelopes.push(Envelope { ..envelope, route })
+  } else {
+    out.notes.push(:packet(packet, :no_substitute))
+  }
 }
 
 fn Output.ask(edit self, sender: RadioId, target: RadioId, search: Search) {

@@ -127,3 +127,19 @@ test "a reply or an error that can't go on causes no more traffic" {
   expect radio.handle(:hop_failed(stuck)) == Output {}
   expect radio.route_to(0) is none
 }
+
+test "a relay salvages a packet by a route that it overheard" {
+  var radio = Radio(2, widest_radius: 8)
+  _ = radio.gets(envelope_on([4, 5, 9], 0))
+  expect radio.handle(:hop_failed(envelope_on([0, 1, 2, 3, 9], 2))) == Output {
+    envelopes: [envelope_on([2, 1, 0], 0, :error(broken, 7)), envelope_on([0, 1, 2, 4, 5, 9], 2)],
+    notes: [:packet(7, :salvaged(route_of([0, 1, 2, 4, 5, 9])))],
+  }
+}
+
+test "a substitute can't go back through a radio that the packet has passed" {
+  var radio = Radio(2, widest_radius: 8)
+  _ = radio.gets(envelope_on([4, each(0, 1), 9], 0))
+  expect radio.handle(:hop_failed(envelope_on([0, 1, 2, 3, 9], 2))).notes
+    == [:packet(7, :no_substitute)]
+}
