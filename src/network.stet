@@ -1,7 +1,8 @@
 // The simulated network. It keeps the time, carries transmissions to whoever is in range, and runs
 // until there's nothing left to happen.
+import ./field { Range, Track }
 import ./history { History }
-import ./messages { Message, hop_time }
+import ./messages { Envelope, Message, hop_time }
 import ./radio { Event, Radio, Timer }
 import ./route { RadioId }
 import ./scenario { Action, Scenario }
@@ -14,8 +15,9 @@ type Appointment { time: Duration, order: Size, radio: RadioId, task: Task }
 fn is_earlier(a: Appointment, b: Appointment) -> Bool { (a.time, a.order) < (b.time, b.order) }
 
 type Network {
-  scenario: read Scenario,
+  range: Range,
   radios: List<Radio>,
+  tracks: List<Track>,
   history: History,
   now: Duration = 0s,
   agenda: Heap<Appointment> = Heap(),
@@ -25,8 +27,9 @@ type Network {
 pub fn run(scenario: Scenario) -> History {
   count = scenario.stations.size
   var network = Network {
-    scenario,
+    range: scenario.range,
     radios: List.filled_by(count, id => Radio(id, widest_radius: count - 1)),
+    tracks: scenario.stations.map(station => Track.still(station.position)),
     history: History(count),
   }
 
@@ -43,6 +46,7 @@ pub fn run(scenario: Scenario) -> History {
 fn Network.perform(edit self, action: Action) {
   match action {
     :send(from, to) => @tell(from, :send(@history.add_packet(@now, from, to), to))
+    :move(radio, to, length) => @tracks[radio].turn(@now, to, length)
   }
 }
 
@@ -55,16 +59,34 @@ fn Network.step(edit self) {
   }
 }
 
+// A transmission is heard by those in range as it ends. The speaker knows at once whether its
+// addressee was among them, as it would from a link-layer acknowledgment.
 fn Network.finish_transmission(edit self, speaker: RadioId, take message: Message) {
+  listeners = @listeners(speaker)
   event = Event.heard(message)
-  for listener in @listeners(speaker) { @tell(listener, event) }
+  for listener in listeners { @tell(listener, event) }
+  if event is :heard(:envelope(envelope)) and not listeners.has(envelope.addressee()) {
+    @fail_hop(envelope)
+  }
+}
+
+fn Network.fail_hop(edit self, envelope: Envelope) {
+  if envelope.body is :packet(packet) {
+    @history.add_note(
+      @now,
+      envelope.speaker(),
+      :packet(packet, :out_of_range(envelope.addressee())),
+    )
+  }
+
+  @tell(envelope.speaker(), :hop_failed(envelope))
 }
 
 fn Network.listeners(self, speaker: RadioId) -> List<RadioId> {
-  origin = @scenario.stations[speaker].position
+  origin = @tracks[speaker].position(@now)
   var listeners = List<RadioId>()
-  for id, station in @scenario.stations {
-    if id != speaker and origin.is_within(@scenario.range, station.position) { listeners.push(id) }
+  for id, track in @tracks {
+    if id != speaker and origin.is_within(@range, track.position(@now)) { listeners.push(id) }
   }
 
   listeners

@@ -1,6 +1,7 @@
 import ./helpers { route_of }
 import ./history { Attempt, Journey, Tally }
 import ./radio { Step }
+import ./route { Link }
 
 // Each hears only the next.
 const chain = "radio a 0 0\nradio b 100 0\nradio c 200 0\nradio d 300 0\n"
@@ -39,6 +40,27 @@ test "a sender gives up on a radio that no chain reaches" {
   expect record.journeys[0].steps().last() == (7440ms, 0, :no_route_found)
   expect record.discoveries.values()[0].attempts.map(attempt => attempt.radius)
     == [1, 2, 4, 4, 4, 4]
+}
+
+// From b, there are two ways to d: through c, and through e.
+const fork = "radio a 0 0\nradio b 100 0\nradio c 170 60\nradio d 240 0\nradio e 170 -60\n"
+
+test "a relay salvages a packet when the next radio has walked off" {
+  record = play(fork + "at 0s send a d\nat 1s move e 170 -600 over 2s\nat 2s send a d")
+  expect record.journeys[1].steps() == [
+    (2000ms, 0, :sent(route_of([0, 1, 4, 3]))),
+    (2010ms, 1, :relayed),
+    (2020ms, 1, :out_of_range(4)),
+    (2020ms, 1, :salvaged(route_of([0, 1, 2, 3]))),
+    (2030ms, 0, :told_of_break(Link { from: 1, to: 4 })),
+    (2030ms, 2, :relayed),
+    (2040ms, 3, :delivered),
+  ]
+}
+
+test "a retry finds a radio that comes into range" {
+  record = play("radio a 0 0\nradio b 500 0\nat 0s send a b\nat 0s move b 0 0 over 5s")
+  expect record.journeys[0].steps().last() == (7120ms, 1, :delivered)
 }
 
 // A small grid, on which neighbors are in range along a side or across a corner.

@@ -19,6 +19,7 @@ pub type Step =
   | waits(DiscoveryId)
   | sent(Route)
   | relayed
+  | out_of_range(addressee: RadioId)  // only the network knows why a hop failed
   | salvaged(Route)
   | told_of_break(Link)
   | delivered

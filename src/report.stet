@@ -56,6 +56,8 @@ fn describe(entry: Entry, history: History, names: Names) -> Text {
     :waits(id) => "{radio} has no route, and waits for discovery {history.discovery(id).number}"
     :sent(route) => "{radio} sends it by {names.route(route)}"
     :relayed => "{radio} relays it"
+    :out_of_range(next) =>
+      "the hop {radio} > {names.of(next)} breaks: {names.of(next)} is out of range"
     :salvaged(route) => "{radio} salvages it, by {names.route(route)}"
     :told_of_break(link) => "{radio} hears that {names.link(link)} is broken"
     :delivered => "{radio} receives it"

@@ -4,7 +4,9 @@ import ./route { RadioId }
 
 pub data Station { name: Text, position: Point }
 
-pub type Action = send(from: RadioId, to: RadioId)
+pub type Action =
+  | send(from: RadioId, to: RadioId)
+  | move(radio: RadioId, to: Point, length: Duration)
 
 // Something that the user makes happen, and how long after the start.
 pub data Cue { time: Duration, action: Action }
@@ -33,7 +35,8 @@ pub data InvalidLine { line_number: Int, problem: Problem }
 pub fn Problem.message(self) -> Text {
   match self {
     :unknown_line => "expected `range METERS`, `radio NAME X Y` or `at TIME ACTION`"
-    :unknown_action => "expected `send FROM TO [every TIME until TIME]`"
+    :unknown_action =>
+      "expected `send FROM TO [every TIME until TIME]` or `move NAME X Y [over TIME]`"
     :bad_name(word) => "`{word}` isn't a name: use ASCII letters, digits, - and _"
     :repeated_name(word) => "there's already a radio named `{word}`"
     :unknown_radio(word) => "no radio named `{word}` is declared above this line"
@@ -116,6 +119,9 @@ fn Draft.parse_action(self, words: [Str]) -> Action {
       if from == to { fail Problem.sent_to_itself }
       :send(@radio(from), @radio(to))
     }
+    ["move", name, x, y] => :move(@radio(name), parse_point(x, y), 0s)
+    ["move", name, x, y, "over", length] =>
+      :move(@radio(name), parse_point(x, y), parse_time(length))
     else => fail Problem.unknown_action
   }
 }

@@ -28,6 +28,11 @@ test "repeated traffic includes its end" {
   expect cues_in("at 1s send ann bob every 2s until 4.999s").map(cue => cue.time) == [1s, 3s]
 }
 
+test "a move is a jump unless it's given a time" {
+  expect cues_in("at 1s move bob 5 -6\nat 2s move ann 7 8 over 3s").map(cue => cue.action)
+    == [:move(1, Point { x: 5, y: -6 }, 0s), :move(0, Point { x: 7, y: 8 }, 3s)]
+}
+
 fn problem_in(line: Str) -> Problem? {
   _ = cues_in(line) catch invalid { return invalid.problem }
   none
