@@ -2,8 +2,8 @@
 // until there's nothing left to happen.
 import ./field { Range, Track }
 import ./history { History }
-import ./messages { Envelope, Message, hop_time }
-import ./radio { Event, Radio, Timer }
+import ./messages { Envelope, Message, PacketId, hop_time }
+import ./radio { Cause, Event, Radio, Step, Timer }
 import ./route { RadioId }
 import ./scenario { Action, Scenario }
 
@@ -18,6 +18,7 @@ type Network {
   range: Range,
   radios: List<Radio>,
   tracks: List<Track>,
+  is_running: List<Bool>,
   history: History,
   now: Duration = 0s,
   agenda: Heap<Appointment> = Heap(),
@@ -30,6 +31,7 @@ pub fn run(scenario: Scenario) -> History {
     range: scenario.range,
     radios: List.filled_by(count, id => Radio(id, widest_radius: count - 1)),
     tracks: scenario.stations.map(station => Track.still(station.position)),
+    is_running: List.filled(count, true),
     history: History(count),
   }
 
@@ -45,9 +47,34 @@ pub fn run(scenario: Scenario) -> History {
 
 fn Network.perform(edit self, action: Action) {
   match action {
-    :send(from, to) => @tell(from, :send(@history.add_packet(@now, from, to), to))
+    :send(from, to) => {
+      packet = @history.add_packet(@now, from, to)
+      if @is_running[from] {
+        @tell(from, :send(packet, to))
+      } else {
+        @note(from, packet, :sender_is_down)
+      }
+    }
     :move(radio, to, length) => @tracks[radio].turn(@now, to, length)
+    :crash(radio) => @crash(radio)
+    :restart(radio) => {
+      @crash(radio)
+      @is_running[radio] = true
+    }
   }
+}
+
+// A crash stops the radio's timers, and cuts off whatever it's transmitting.
+fn Network.crash(edit self, radio: RadioId) {
+  @is_running[radio] = false
+  @tell(radio, :crashed)
+  for appointment in @agenda.unordered().filter(each => each.radio == radio) {
+    if appointment.task is :finish_transmission(:envelope(Envelope { body: :packet(packet), .. })) {
+      @note(radio, packet, :lost_in_crash)
+    }
+  }
+
+  @agenda.retain(appointment => appointment.radio != radio, is_earlier)
 }
 
 fn Network.step(edit self) {
@@ -72,11 +99,8 @@ fn Network.finish_transmission(edit self, speaker: RadioId, take message: Messag
 
 fn Network.fail_hop(edit self, envelope: Envelope) {
   if envelope.body is :packet(packet) {
-    @history.add_note(
-      @now,
-      envelope.speaker(),
-      :packet(packet, :out_of_range(envelope.addressee())),
-    )
+    cause: Cause = if @is_running[envelope.addressee()] { :out_of_range } else { :down }
+    @note(envelope.speaker(), packet, :hop_broke(envelope.addressee(), cause))
   }
 
   @tell(envelope.speaker(), :hop_failed(envelope))
@@ -86,7 +110,8 @@ fn Network.listeners(self, speaker: RadioId) -> List<RadioId> {
   origin = @tracks[speaker].position(@now)
   var listeners = List<RadioId>()
   for id, track in @tracks {
-    if id != speaker and origin.is_within(@range, track.position(@now)) { listeners.push(id) }
+    if id == speaker or not @is_running[id] { continue }
+    if origin.is_within(@range, track.position(@now)) { listeners.push(id) }
   }
 
   listeners
@@ -99,6 +124,10 @@ fn Network.tell(edit self, radio: RadioId, event: Event) {
   for request in take out.requests { @transmit(radio, :request(request)) }
   for envelope in take out.envelopes { @transmit(radio, :envelope(envelope)) }
   for timer in out.timers { @schedule(timer.wait, radio, :wake(timer)) }
+}
+
+fn Network.note(edit self, radio: RadioId, packet: PacketId, step: Step) {
+  @history.add_note(@now, radio, :packet(packet, step))
 }
 
 fn Network.transmit(edit self, speaker: RadioId, take message: Message) {

@@ -50,7 +50,7 @@ test "a relay salvages a packet when the next radio has walked off" {
   expect record.journeys[1].steps() == [
     (2000ms, 0, :sent(route_of([0, 1, 4, 3]))),
     (2010ms, 1, :relayed),
-    (2020ms, 1, :out_of_range(4)),
+    (2020ms, 1, :hop_broke(4, :out_of_range)),
     (2020ms, 1, :salvaged(route_of([0, 1, 2, 3]))),
     (2030ms, 0, :told_of_break(Link { from: 1, to: 4 })),
     (2030ms, 2, :relayed),
@@ -61,6 +61,40 @@ test "a relay salvages a packet when the next radio has walked off" {
 test "a retry finds a radio that comes into range" {
   record = play("radio a 0 0\nradio b 500 0\nat 0s send a b\nat 0s move b 0 0 over 5s")
   expect record.journeys[0].steps().last() == (7120ms, 1, :delivered)
+}
+
+test "a packet is dropped at a crashed relay, and the next one finds it restarted" {
+  record =
+    play(chain + "at 0s send a d\nat 1s crash c\nat 2s send a d\nat 3s restart c\nat 4s send a d")
+  expect record.journeys[1].steps()[2..] == [
+    (2020ms, 1, :hop_broke(2, :down)),
+    (2020ms, 1, :no_substitute),
+    (2030ms, 0, :told_of_break(Link { from: 1, to: 2 })),
+  ]
+
+  expect record.journeys[2].steps().last() == (4170ms, 3, :delivered)
+}
+
+test "a crash loses the packets that a radio holds, however soon it restarts" {
+  waiting = play(chain + "at 0s send a d\nat 5ms restart a")
+  expect waiting.journeys[0].steps()[1..] == [(5ms, 0, :lost_in_crash)]
+  expect waiting.discoveries.values()[0].progress == :cut_short
+
+  on_the_air = play(chain + "at 0s send a d\nat 155ms restart b")
+  expect on_the_air.journeys[0].steps()[2..] == [(150ms, 1, :relayed), (155ms, 1, :lost_in_crash)]
+}
+
+test "a radio that's down sends nothing" {
+  record = play(chain + "at 0s crash a\nat 0s crash a\nat 0s send a b")
+  expect record.journeys[0].steps() == [(0s, 0, :sender_is_down)]
+  expect record.tallies[0] == Tally {}
+}
+
+test "a restarted sender has forgotten its routes, and its requests aren't taken for old ones" {
+  record =
+    play(chain + "at 0s send a b\nat 1s restart a\nat 2s send a b\nat 3s restart a\nat 4s send a d")
+  expect record.discoveries.keys().map(id => id.number) == [0, 1, 2]
+  expect record.journeys[2].steps().last() == (4170ms, 3, :delivered)
 }
 
 // A small grid, on which neighbors are in range along a side or across a corner.

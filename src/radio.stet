@@ -10,6 +10,7 @@ pub type Event =
   | heard(Message)        // whoever it was meant for
   | hop_failed(Envelope)  // one that it transmitted wasn't acknowledged
   | woke(Timer)
+  | crashed
 
 // Set when a request goes out, in case nobody answers it.
 pub data Timer { target: RadioId, request: RequestId, wait: Duration }
@@ -19,14 +20,19 @@ pub type Step =
   | waits(DiscoveryId)
   | sent(Route)
   | relayed
-  | out_of_range(addressee: RadioId)  // only the network knows why a hop failed
+  | hop_broke(addressee: RadioId, cause: Cause)
   | salvaged(Route)
   | told_of_break(Link)
   | delivered
   | no_route_found
   | no_substitute
+  | lost_in_crash
+  | sender_is_down
 
-pub type Progress = started(target: RadioId) | found(Route) | gave_up
+// Only the network knows why a hop broke.
+pub type Cause = out_of_range | down
+
+pub type Progress = started(target: RadioId) | found(Route) | gave_up | cut_short
 
 // The radio's account of what it did. Notes are for the report, and don't go over the air.
 pub type Note = packet(PacketId, Step) | discovery(DiscoveryId, Progress)
@@ -44,6 +50,8 @@ pub type Radio {
   pub readonly cache: Cache = Cache(),
   seen: Set<RequestId> = Set(),
   searches: Map<RadioId, Search> = Map(),  // by target
+  // This alone outlasts a crash, as if in flash memory. If it started again from 0, relays would
+  // take the radio's new requests for ones that they've seen.
   discoveries_started: Size = 0,
 }
 
@@ -64,6 +72,7 @@ pub fn Radio.handle(edit self, event: Event) -> Output {
     }
     :hop_failed(envelope) => @recover(envelope, edit out)
     :woke(timer) => @wake(timer, edit out)
+    :crashed => @crash(edit out)
   }
 
   out
@@ -194,6 +203,15 @@ fn Radio.recover(edit self, envelope: Envelope, edit out: Output) {
   } else {
     out.notes.push(:packet(packet, :no_substitute))
   }
+}
+
+fn Radio.crash(edit self, edit out: Output) {
+  for _, search in @searches {
+    out.notes.push(:discovery(search.request.discovery, :cut_short))
+    for packet in search.packets() { out.notes.push(:packet(packet, :lost_in_crash)) }
+  }
+
+  self = Radio { id: @id, widest_radius: @widest_radius, discoveries_started: @discoveries_started }
 }
 
 fn Output.ask(edit self, sender: RadioId, target: RadioId, search: Search) {

@@ -56,13 +56,21 @@ fn describe(entry: Entry, history: History, names: Names) -> Text {
     :waits(id) => "{radio} has no route, and waits for discovery {history.discovery(id).number}"
     :sent(route) => "{radio} sends it by {names.route(route)}"
     :relayed => "{radio} relays it"
-    :out_of_range(next) =>
-      "the hop {radio} > {names.of(next)} breaks: {names.of(next)} is out of range"
+    :hop_broke(next, cause) => {
+      state = match cause {
+        :out_of_range => "out of range"
+        :down => "down"
+      }
+
+      "the hop {radio} > {names.of(next)} breaks: {names.of(next)} is {state}"
+    }
     :salvaged(route) => "{radio} salvages it, by {names.route(route)}"
     :told_of_break(link) => "{radio} hears that {names.link(link)} is broken"
     :delivered => "{radio} receives it"
     :no_route_found => "{radio} drops it: no route was found"
     :no_substitute => "{radio} drops it: it knows no substitute route"
+    :lost_in_crash => "{radio} crashes, and loses it"
+    :sender_is_down => "{radio} is down, and can't send it"
   }
 }
 
@@ -72,6 +80,7 @@ fn describe_discovery(discovery: Discovery, names: Names) -> Text {
     :started(_) => panic("a run goes on until every discovery has ended")
     :found(route) => "found {names.route(route)} in {took}"
     :gave_up => "gave up after {took}"
+    :cut_short => "cut short by a crash after {took}"
   }
 
   total = discovery.attempts.sum(attempt => attempt.requests + attempt.replies)

@@ -7,6 +7,8 @@ pub data Station { name: Text, position: Point }
 pub type Action =
   | send(from: RadioId, to: RadioId)
   | move(radio: RadioId, to: Point, length: Duration)
+  | crash(RadioId)
+  | restart(RadioId)
 
 // Something that the user makes happen, and how long after the start.
 pub data Cue { time: Duration, action: Action }
@@ -36,7 +38,8 @@ pub fn Problem.message(self) -> Text {
   match self {
     :unknown_line => "expected `range METERS`, `radio NAME X Y` or `at TIME ACTION`"
     :unknown_action =>
-      "expected `send FROM TO [every TIME until TIME]` or `move NAME X Y [over TIME]`"
+      "expected `send FROM TO [every TIME until TIME]`, `move NAME X Y [over TIME]`, "
+        + "`crash NAME` or `restart NAME`"
     :bad_name(word) => "`{word}` isn't a name: use ASCII letters, digits, - and _"
     :repeated_name(word) => "there's already a radio named `{word}`"
     :unknown_radio(word) => "no radio named `{word}` is declared above this line"
@@ -122,6 +125,8 @@ fn Draft.parse_action(self, words: [Str]) -> Action {
     ["move", name, x, y] => :move(@radio(name), parse_point(x, y), 0s)
     ["move", name, x, y, "over", length] =>
       :move(@radio(name), parse_point(x, y), parse_time(length))
+    ["crash", name] => :crash(@radio(name))
+    ["restart", name] => :restart(@radio(name))
     else => fail Problem.unknown_action
   }
 }
