@@ -1,7 +1,7 @@
 // What a run leaves behind: each packet's journey, and what each discovery and each radio cost.
 import ./messages { DiscoveryId, Message, PacketId, RequestId }
 import ./radio { Note, Progress, Step }
-import ./route { RadioId }
+import ./route { RadioId, Route }
 
 pub data Entry { time: Duration, radio: RadioId, step: Step }
 
@@ -22,10 +22,23 @@ pub data Discovery {
 // How many transmissions of each kind a radio made.
 pub data Tally { packets: Size = 0, requests: Size = 0, replies: Size = 0, errors: Size = 0 }
 
+// The routes that a radio remembered when the user asked.
+pub data Snapshot { time: Duration, radio: RadioId, routes: List<Route> }
+
+// A transmission that ended at this time.
+pub data Transmission {
+  time: Duration,
+  speaker: RadioId,
+  message: Message,
+  listeners: List<RadioId>,
+}
+
 pub type History {
   pub readonly journeys: List<Journey>,  // by PacketId
   pub readonly discoveries: Map<DiscoveryId, Discovery>,
   pub readonly tallies: List<Tally>,  // by RadioId
+  pub snapshots: List<Snapshot> = [],
+  pub trace: List<Transmission> = [],  // empty unless it was asked for
 }
 
 pub fn History.new(radio_count: Size) -> History {

@@ -8,6 +8,7 @@ import ./scenario
 // Simulates radios that find routes on demand, and prints each packet's journey.
 data Options {
   file: cli.FileOrDash?,  // the scenario, or standard input if there's none
+  trace: Bool,            // also list every transmission, and who heard it
 }
 
 Options is cli.Cli { file as "FILE" }
@@ -24,8 +25,9 @@ fn main() -> u8 {
     return complain(1, "line {invalid.line_number}: {invalid.problem.message()}")
   }
 
+  history = network.run(plan, keeps_trace: options.trace)
   names = Names { stations: plan.stations }
-  io.with_stdout(print => print(report.report(network.run(plan), names))) catch e {
+  io.with_stdout(print => print(report.report(history, names))) catch e {
     return complain(3, "the output is incomplete: {e}")
   }
 

@@ -45,3 +45,42 @@ test "a bad scenario exits with 1, and a file that can't be read with 2" with sc
       == CommandResult { exit_code: 2, stderr: "routes: \"x\": no such file or folder\n" }
   })
 }
+
+test "shows the air and a radio's routes, before and after a break" with scenarios {
+  input = chain + "at 2s show ann\nat 2s crash cat\nat 2s send ann cat\nat 3s show ann"
+  trace = """
+    On the air
+       1.010s  ann asks for cat: discovery 1, radius 1, path ann; heard by bob
+       1.040s  ann asks for cat: discovery 1, radius 2, path ann; heard by bob
+       1.050s  bob asks for cat: discovery 1, radius 2, path ann > bob; heard by ann, cat
+       1.060s  cat to bob: a reply with ann > bob > cat; heard by bob
+       1.070s  bob to ann: a reply with ann > bob > cat; heard by ann, cat
+       1.080s  ann to bob: packet 1, by ann > bob > cat; heard by bob
+       1.090s  bob to cat: packet 1, by ann > bob > cat; heard by ann, cat
+       2.010s  ann to bob: packet 2, by ann > bob > cat; heard by bob
+       2.020s  bob to cat: packet 2, by ann > bob > cat; heard by ann
+       2.030s  bob to ann: bob > cat is broken; heard by ann
+
+    Packet 1
+    """
+  journey = """
+    Packet 2, ann to cat: not delivered
+       2.000s  ann sends it by ann > bob > cat
+       2.010s  bob relays it
+       2.020s  the hop bob > cat breaks: cat is down
+       2.020s  bob drops it: it knows no substitute route
+       2.030s  ann hears that bob > cat is broken
+    """
+  memories = """
+    At 2.000s, ann remembers 1 route
+      ann > bob > cat
+
+    At 3.000s, ann remembers 1 route
+      ann > bob
+
+    """
+  with_tool(() => {
+    printed = run_command("--trace", input).stdout
+    expect printed.starts_with(trace) and printed.contains(journey) and printed.contains(memories)
+  })
+}

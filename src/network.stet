@@ -1,7 +1,7 @@
 // The simulated network. It keeps the time, carries transmissions to whoever is in range, and runs
 // until there's nothing left to happen.
 import ./field { Range, Track }
-import ./history { History }
+import ./history { History, Snapshot, Transmission }
 import ./messages { Envelope, Message, PacketId, hop_time }
 import ./radio { Cause, Event, Radio, Step, Timer }
 import ./route { RadioId }
@@ -20,12 +20,13 @@ type Network {
   tracks: List<Track>,
   is_running: List<Bool>,
   history: History,
+  keeps_trace: Bool,
   now: Duration = 0s,
   agenda: Heap<Appointment> = Heap(),
   appointments_made: Size = 0,
 }
 
-pub fn run(scenario: Scenario) -> History {
+pub fn run(scenario: Scenario, keeps_trace: Bool = false) -> History {
   count = scenario.stations.size
   var network = Network {
     range: scenario.range,
@@ -33,6 +34,7 @@ pub fn run(scenario: Scenario) -> History {
     tracks: scenario.stations.map(station => Track.still(station.position)),
     is_running: List.filled(count, true),
     history: History(count),
+    keeps_trace,
   }
 
   for cue in scenario.cues {
@@ -60,6 +62,9 @@ fn Network.perform(edit self, action: Action) {
     :restart(radio) => {
       @crash(radio)
       @is_running[radio] = true
+    }
+    :show(radio) => {
+      @history.snapshots.push(Snapshot { time: @now, radio, routes: @radios[radio].cache.routes })
     }
   }
 }
@@ -90,6 +95,10 @@ fn Network.step(edit self) {
 // addressee was among them, as it would from a link-layer acknowledgment.
 fn Network.finish_transmission(edit self, speaker: RadioId, take message: Message) {
   listeners = @listeners(speaker)
+  if @keeps_trace {
+    @history.trace.push(Transmission { time: @now, speaker, message, listeners })
+  }
+
   event = Event.heard(message)
   for listener in listeners { @tell(listener, event) }
   if event is :heard(:envelope(envelope)) and not listeners.has(envelope.addressee()) {

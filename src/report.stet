@@ -1,6 +1,7 @@
 // Puts a run's history into words.
 import unicode
-import ./history { Discovery, Entry, History, Journey, Tally }
+import ./history { Discovery, Entry, History, Journey, Snapshot, Tally, Transmission }
+import ./messages { Message, PacketId }
 import ./route { Link, RadioId, Route }
 import ./scenario { Station }
 
@@ -9,7 +10,11 @@ pub data Names { stations: [Station] }
 
 fn Names.of(self, radio: RadioId) -> Str { @stations[radio].name }
 
-fn Names.route(self, route: Route) -> Text { route.radios.map(radio => "{@of(radio)}").join(" > ") }
+fn Names.list(self, radios: [RadioId], separator: Str) -> Text {
+  radios.map(radio => "{@of(radio)}").join(separator)
+}
+
+fn Names.route(self, route: Route) -> Text { @list(route.radios, " > ") }
 
 fn Names.link(self, link: Link) -> Text { "{@of(link.from)} > {@of(link.to)}" }
 
@@ -19,26 +24,54 @@ fn clock(time: Duration) -> Text { "{time.ms() / 1000}.{(time.ms() % 1000).zero_
 fn timed_line(time: Duration, text: Str) -> Text { "{clock(time).pad_start(9)}  {text}\n" }
 
 pub fn report(history: History, names: Names) -> Text {
-  var text = ""
-  for packet, journey in history.journeys {
-    text.add("Packet {packet + 1}, {names.of(journey.from)} to {names.of(journey.to)}: ")
-    text.add("{outcome(journey)}\n")
-    for entry in journey.entries {
-      text.add(timed_line(entry.time, describe(entry, history, names)))
-    }
-
-    text.add("\n")
-  }
-
+  var sections = List<Text>()
+  if not history.trace.is_empty() { sections.push(trace_section(history, names)) }
+  for packet in 0..history.journeys.size { sections.push(journey_section(packet, history, names)) }
   for id, discovery in history.discoveries {
-    text.add(
-      "Discovery {discovery.number}, {names.of(id.sender)} for {names.of(discovery.target)}: "
-    )
-    text.add(describe_discovery(discovery, names))
-    text.add("\n")
+    sections.push(discovery_section(id.sender, discovery, names))
   }
 
-  text + tally_table(history.tallies, names) + "\n" + summary(history)
+  for snapshot in history.snapshots { sections.push(snapshot_section(snapshot, names)) }
+  sections.push(tally_table(history.tallies, names))
+  sections.push(summary(history))
+  sections.join("\n")
+}
+
+fn trace_section(history: History, names: Names) -> Text {
+  var text = "On the air\n"
+  for Transmission { time, speaker, message, listeners } in history.trace {
+    audience = if listeners.is_empty() { "nobody" } else { names.list(listeners, ", ") }
+    line = "{names.of(speaker)} {describe_message(message, history, names)}; heard by {audience}"
+    text.add(timed_line(time, line))
+  }
+
+  text
+}
+
+fn describe_message(message: Message, history: History, names: Names) -> Text {
+  match message {
+    :request(request) => {
+      number = history.discovery(request.id.discovery).number
+      "asks for {names.of(request.target)}: discovery {number}, radius {request.radius}, "
+        + "path {names.route(request.path)}"
+    }
+    :envelope(envelope) => "to {names.of(envelope.addressee())}: " + match envelope.body {
+      :packet(packet) => "packet {packet + 1}, by {names.route(envelope.route)}"
+      :reply(_, found) => "a reply with {names.route(found)}"
+      :error(broken, _) => "{names.link(broken)} is broken"
+    }
+  }
+}
+
+fn journey_section(packet: PacketId, history: History, names: Names) -> Text {
+  journey = history.journeys[packet]
+  var text = "Packet {packet + 1}, {names.of(journey.from)} to {names.of(journey.to)}: "
+  text.add("{outcome(journey)}\n")
+  for entry in journey.entries {
+    text.add(timed_line(entry.time, describe_step(entry, history, names)))
+  }
+
+  text
 }
 
 fn outcome(journey: Journey) -> Text {
@@ -50,7 +83,7 @@ fn outcome(journey: Journey) -> Text {
   }
 }
 
-fn describe(entry: Entry, history: History, names: Names) -> Text {
+fn describe_step(entry: Entry, history: History, names: Names) -> Text {
   radio = names.of(entry.radio)
   match entry.step {
     :waits(id) => "{radio} has no route, and waits for discovery {history.discovery(id).number}"
@@ -74,9 +107,9 @@ fn describe(entry: Entry, history: History, names: Names) -> Text {
   }
 }
 
-fn describe_discovery(discovery: Discovery, names: Names) -> Text {
+fn discovery_section(sender: RadioId, discovery: Discovery, names: Names) -> Text {
   took = discovery.end - discovery.start
-  var text = match discovery.progress {
+  ending = match discovery.progress {
     :started(_) => panic("a run goes on until every discovery has ended")
     :found(route) => "found {names.route(route)} in {took}"
     :gave_up => "gave up after {took}"
@@ -84,12 +117,20 @@ fn describe_discovery(discovery: Discovery, names: Names) -> Text {
   }
 
   total = discovery.attempts.sum(attempt => attempt.requests + attempt.replies)
-  text.add(", at a cost of {transmissions(total)}\n")
+  var text = "Discovery {discovery.number}, {names.of(sender)} for {names.of(discovery.target)}: "
+  text.add("{ending}, at a cost of {transmissions(total)}\n")
   for attempt in discovery.attempts {
     cost = "{attempt.requests} for the request, {attempt.replies} for replies"
     text.add(timed_line(attempt.time, "radius {attempt.radius}: {cost}"))
   }
 
+  text
+}
+
+fn snapshot_section(snapshot: Snapshot, names: Names) -> Text {
+  count = snapshot.routes.size.with_noun("route", "routes")
+  var text = "At {clock(snapshot.time)}, {names.of(snapshot.radio)} remembers {count}\n"
+  for route in snapshot.routes.map(each => names.route(each)).sorted() { text.add("  {route}\n") }
   text
 }
 
