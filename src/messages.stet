@@ -13,8 +13,15 @@ pub data DiscoveryId { sender: RadioId, number: Size }
 pub data RequestId { discovery: DiscoveryId, attempt: Size }
 
 // A broadcast that asks the way to `target`, and goes at most `radius` hops. `path` has the radios
-// that it has passed, from its sender to the one that's speaking.
-pub data Request { id: RequestId, target: RadioId, radius: Size, path: Route }
+// that it has passed, from its sender to the one that's speaking. `broken` has the links that its
+// sender has lately lost, so that nobody answers with a route that's known to be stale.
+pub data Request {
+  id: RequestId,
+  target: RadioId,
+  radius: Size,
+  path: Route,
+  broken: List<Link> = [],
+}
 
 pub type Body =
   | packet(PacketId)

@@ -50,6 +50,8 @@ pub type Radio {
   pub readonly cache: Cache = Cache(),
   seen: Set<RequestId> = Set(),
   searches: Map<RadioId, Search> = Map(),  // by target
+  // the links that have failed its packets since it last began a search
+  unannounced: List<Link> = [],
   // This alone outlasts a crash, as if in flash memory. If it started again from 0, relays would
   // take the radio's new requests for ones that they've seen.
   discoveries_started: Size = 0,
@@ -103,7 +105,7 @@ fn Radio.start_search(edit self, target: RadioId, packets: [PacketId], edit out:
   out.notes.push(:discovery(discovery, :started(target)))
   for packet in packets { out.notes.push(:packet(packet, :waits(discovery))) }
 
-  search = Search(discovery, @widest_radius, packets)
+  search = Search(discovery, @widest_radius, packets, broken: @unannounced.take())
   out.ask(@id, target, search)
   @searches[target] = search
 }
@@ -138,6 +140,7 @@ fn Radio.finish_searches(edit self, edit out: Output) {
 
 fn Radio.hear_request(edit self, request: Request, edit out: Output) {
   @learn(request.path, speaker: request.path.last())
+  for link in request.broken { @cache.cut(link) }
   path = request.path.extended(@id) else return
 
   // The target answers every copy, so that the sender and the relays have spare routes.
@@ -176,6 +179,7 @@ fn Radio.hear_envelope(edit self, envelope: Envelope, edit out: Output) {
       out.notes.push(:packet(packet, if has_arrived { :delivered } else { :relayed }))
     :reply(_, _) => {}
     :error(broken, packet) => if has_arrived {
+      @unannounced.push_unique(broken)
       out.notes.push(:packet(packet, :told_of_break(broken)))
     }
   }
@@ -189,6 +193,7 @@ fn Radio.recover(edit self, envelope: Envelope, edit out: Output) {
   :packet(packet) = envelope.body else return
   target = envelope.route.last()
   if envelope.hop == 0 {
+    @unannounced.push_unique(broken)
     @send(packet, target, edit out)
     return
   }
@@ -216,7 +221,14 @@ fn Radio.crash(edit self, edit out: Output) {
 
 fn Output.ask(edit self, sender: RadioId, target: RadioId, search: Search) {
   id = search.request
-  @requests.push(Request { id, target, radius: search.radius, path: Route.at(sender) })
+  @requests.push(Request {
+    id,
+    target,
+    radius: search.radius,
+    path: Route.at(sender),
+    broken: search.broken,
+  })
+
   @timers.push(Timer { target, request: id, wait: search.wait() })
 }
 

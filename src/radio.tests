@@ -143,3 +143,19 @@ test "a substitute can't go back through a radio that the packet has passed" {
   expect radio.handle(:hop_failed(envelope_on([0, 1, 2, 3, 9], 2))).notes
     == [:packet(7, :no_substitute)]
 }
+
+test "a sender's next discovery warns of the break, and the one after doesn't" {
+  var radio = Radio(0, widest_radius: 8)
+  _ = radio.gets(envelope_on([2, 1, 0], 1, :error(broken, 7)))
+  first = radio.handle(:send(8, 9))
+  expect first.requests[0].broken == [broken]
+  expect radio.handle(:woke(first.timers[0])).requests[0].broken == [broken]
+  expect radio.handle(:send(9, 8)).requests[0].broken.is_empty()
+}
+
+test "a relay that's warned passes the request on, and doesn't answer with its stale route" {
+  var radio = Radio(5, widest_radius: 8)
+  _ = radio.gets(envelope_on([2, 3, 9], 0))
+  expect radio.hears(Request { ..request_by([0]), broken: [broken] })
+    == Output { requests: [Request { ..request_by([0, 5]), broken: [broken] }] }
+}

@@ -1,5 +1,6 @@
 // A sender's side of a discovery: how far to ask, how long to wait, and when to give up.
 import ./messages { DiscoveryId, PacketId, RequestId, hop_time }
+import ./route { Link }
 
 // Once a request has gone as far as any route could, only a change in the network can help. So it's
 // repeated after each of these pauses.
@@ -10,16 +11,23 @@ pub type Search {
   pub readonly radius: Size,
   widest_radius: Size,
   retries: Size,
+  pub readonly broken: List<Link>,         // each of its requests warns of these
   pub readonly asked_for: List<PacketId>,  // the packets that were waiting when it went out
   pub readonly latecomers: List<PacketId>,
 }
 
-pub fn Search.new(discovery: DiscoveryId, widest_radius: Size, packets: [PacketId]) -> Search {
+pub fn Search.new(
+  discovery: DiscoveryId,
+  widest_radius: Size,
+  packets: [PacketId],
+  take broken: List<Link> = [],
+) -> Search {
   Search {
     request: RequestId { discovery, attempt: 0 },
     radius: 1,
     widest_radius,
     retries: 0,
+    broken,
     asked_for: copy packets,
     latecomers: [],
   }
