@@ -35,6 +35,6 @@ pub fn Envelope.speaker(self) -> RadioId { @route.radios[@hop] }
 
 pub fn Envelope.addressee(self) -> RadioId { @route.radios[@hop + 1] }
 
-pub fn Envelope.link(self) -> Link { Link { from: @speaker(), to: @addressee() } }
+pub fn Envelope.link(self) -> Link { @route.link(@hop) }
 
 pub type Message = request(Request) | envelope(Envelope)

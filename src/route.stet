@@ -10,6 +10,9 @@ pub fn Link.joins(self, a: RadioId, b: RadioId) -> Bool {
   (@from == a and @to == b) or (@from == b and @to == a)
 }
 
+// The same for both directions.
+pub fn Link.key(self) -> (RadioId, RadioId) { (min(@from, @to), max(@from, @to)) }
+
 pub type Route { pub readonly radios: List<RadioId> }
   claim @radios.size > 0
   // No route names a radio twice.
@@ -26,6 +29,12 @@ pub fn Route.last(self) -> RadioId { @radios[@radios.size - 1] }
 
 pub fn Route.hops(self) -> Size { @radios.size - 1 }
 
+pub fn Route.link(self, hop: Int) -> Link {
+  require 0 <= hop < @hops()
+
+  Link { from: @radios[hop], to: @radios[hop + 1] }
+}
+
 pub fn Route.up_to(self, position: Int) -> Route {
   require 0 <= position < @radios.size
 
@@ -39,6 +48,13 @@ pub fn Route.onward_from(self, position: Int) -> Route {
 }
 
 pub fn Route.reversed(self) -> Route { Route { radios: @radios.reversed() } }
+
+pub fn Route.starts_with(self, start: Route) -> Bool {
+  claim result == start.radios.is_prefix_of(@radios)
+
+  // A radio's routes often start alike, so testing the far end first rules most of them out.
+  @radios.get(start.hops()) == start.last() and @radios.starts_with(start.radios)
+}
 
 // Adds a radio at the end. Returns none if the route already names it.
 pub fn Route.extended(self, radio: RadioId) -> Route? {
