@@ -1,5 +1,5 @@
 // The routes that one radio remembers.
-import ./route { Link, RadioId, Route }
+import ./route { Link, RadioId, Route, crosses }
 
 pub type Cache {
   // Each route stands for its beginnings too, so one that begins another isn't kept. The oldest
@@ -9,10 +9,27 @@ pub type Cache {
   // that it doesn't use, and this spares it a search of its routes.
   links: Set<(RadioId, RadioId)>,
 }
+  claim every route in @routes {
+    every hop in 0..route.hops() { @links.has(route.link(hop).key()) }
+  }
+
+pub spec fn Cache.avoids(self, link: Link) -> Bool {
+  every route in @routes { not crosses(route.radios, link) }
+}
+
+pub spec fn Cache.knows(self, way: [RadioId]) -> Bool {
+  way.size > 1 and any route in @routes { way.is_prefix_of(route.radios) }
+}
 
 pub fn Cache.new() -> Cache { Cache { routes: [], links: Set() } }
 
 pub fn Cache.learn(edit self, route: Route) {
+  claim every way: List<RadioId> {
+    @knows(way) == ((old self).knows(way) or (way.size > 1 and way.is_prefix_of(route.radios)))
+  }
+
+  claim every known in @routes { known == route or (old @routes).has(known) }
+
   if route.hops() == 0 or @routes.any(known => known.starts_with(route)) { return }
   @routes.retain(known => not route.starts_with(known))
   for hop in 0..route.hops() { @links.add(route.link(hop).key()) }
@@ -21,16 +38,54 @@ pub fn Cache.learn(edit self, route: Route) {
 
 // Shortens every route that crosses the link, so that it ends just before it.
 pub fn Cache.cut(edit self, link: Link) {
+  claim @avoids(link)
+  claim every known in @routes {
+    any was in old @routes { known.radios.is_prefix_of(was.radios) }
+  }
+
+  // It forgets nothing else.
+  claim every way: List<RadioId> {
+    if (old self).knows(way) and not crosses(way, link) { @knows(way) }
+  }
+
   if not @links.has(link.key()) { return }
   stumps = @routes.filter_map(known => known.up_to(try known.find_link(link)))
   @routes.retain(known => known.find_link(link) is none)
   @links.swap_remove(link.key())
-  for stump in stumps { @learn(stump) }
+  prove every way: List<RadioId> {
+    if (old self).knows(way) and not crosses(way, link) {
+      @knows(way) or any stump in stumps { way.is_prefix_of(stump.radios) }
+    }
+  } by {
+    if (old @routes).first_where(was => way.is_prefix_of(was.radios)) is some(was) {
+      if was.find_link(link) is some(position) {
+        prove way.size <= position + 1
+        prove stumps.has(was.up_to(position))
+        prove way.is_prefix_of(was.up_to(position).radios)
+      } else {
+        prove @routes.has(was)
+      }
+    }
+  }
+
+  for done, stump in stumps {
+    invariant every way: List<RadioId> {
+      if (old self).knows(way) and not crosses(way, link) {
+        @knows(way) or any later in done..stumps.size { way.is_prefix_of(stumps[later].radios) }
+      }
+    }
+
+    @learn(stump)
+  }
 }
 
 // Finishes a route that has come as far as this radio, in the fewest hops that don't lead back
 // through it. Of equally short ways, the newest is the likeliest to work still.
 pub fn Cache.complete(self, so_far: Route, target: RadioId) -> Route? {
+  claim if result is some(whole) {
+    so_far.radios.is_prefix_of(whole.radios) and whole.last() == target
+  }
+
   var best: Route? = none
   for known in reverse @routes {
     position = known.radios.find(target) else continue

@@ -31,7 +31,7 @@ test "a cut shortens every route that crosses the link, whichever way" {
 type Other = Int where 1 <= it <= 4
 type Step = learn(List<Other>) | cut(from: Other, to: Other) | cut_first_hop(Other)
 
-fn crosses(radios: [RadioId], a: RadioId, b: RadioId) -> Bool {
+fn has_hop(radios: [RadioId], a: RadioId, b: RadioId) -> Bool {
   (any i in 1..radios.size { [radios[i - 1], radios[i]].sorted() == [a, b].sorted() })
 }
 
@@ -51,11 +51,11 @@ test "agrees with a plain list of everything that's known" (steps: List<Step>, p
       }
       :cut(from, to) => {
         cache.cut(Link { from, to })
-        known.retain(radios => not crosses(radios, from, to))
+        known.retain(radios => not has_hop(radios, from, to))
       }
       :cut_first_hop(to) => {
         cache.cut(Link { from: 0, to })
-        known.retain(radios => not crosses(radios, 0, to))
+        known.retain(radios => not has_hop(radios, 0, to))
       }
     }
 

@@ -75,8 +75,23 @@ pub fn Route.joined(self, onward: Route) -> Route? {
   Route { radios: @radios + rest }
 }
 
-// The position from which the route crosses the link, in either direction.
+// Whether one of the route's hops is over the link, in either direction.
+pub spec fn crosses(radios: [RadioId], link: Link) -> Bool {
+  (any i in 1..radios.size {
+    (radios[i - 1] == link.from and radios[i] == link.to)
+      or (radios[i - 1] == link.to and radios[i] == link.from)
+  })
+}
+
+// The position from which the route crosses the link.
 pub fn Route.find_link(self, link: Link) -> Size? {
+  claim (result is none) == not crosses(@radios, link)
+  claim if result is some(position) {
+    position < @hops()
+      and link.joins(@radios[position], @radios[position + 1])
+      and not crosses(@radios[..position + 1], link)
+  }
+
   for position in 0..@hops() {
     if link.joins(@radios[position], @radios[position + 1]) { return position }
   }
