@@ -48,19 +48,70 @@ pub type Radio {
   pub readonly id: RadioId,
   widest_radius: Size,
   pub readonly cache: Cache = Cache(),
-  seen: Set<RequestId> = Set(),
+  pub readonly seen: Set<RequestId> = Set(),
   searches: Map<RadioId, Search> = Map(),  // by target
-  // the links that have failed its packets since it last began a search
+  // The links that have failed its packets since it last began a search.
   unannounced: List<Link> = [],
   // This alone outlasts a crash, as if in flash memory. If it started again from 0, relays would
   // take the radio's new requests for ones that they've seen.
   discoveries_started: Size = 0,
 }
+  claim every _, search in @searches { search.request.discovery.sender == @id }
 
 // `widest_radius` is the most hops that a route in this network could have.
 pub fn Radio.new(id: RadioId, widest_radius: Size) -> Radio { Radio { id, widest_radius } }
 
+// The three ways to learn of a broken link.
+pub spec fn reports_break(event: Event, link: Link) -> Bool {
+  match event {
+    :hop_failed(envelope) => link.from == envelope.speaker() and link.to == envelope.addressee()
+    :heard(:envelope(envelope)) => envelope.body is :error(broken, _) and broken == link
+    :heard(:request(request)) => request.broken.has(link)
+    :send(_, _) | :woke(_) | :crashed => false
+  }
+}
+
+// Everything that changes a radio, or that it transmits, goes through here.
 pub fn Radio.handle(edit self, event: Event) -> Output {
+  // Once it has learned of a broken link, none of its routes crosses it.
+  claim every link: Link {
+    if reports_break(event, link) { @cache.avoids(link) }
+  }
+
+  // It forwards a request only if it hasn't seen it, and then remembers it until it crashes. Any
+  // other request that it transmits is its own.
+  claim result.requests.size <= 1
+  claim every request in result.requests {
+    if event is :heard(:request(heard)) {
+      request.id == heard.id and not (old @seen).has(heard.id) and @seen.has(heard.id)
+    } else {
+      request.id.discovery.sender == @id
+    }
+  }
+
+  claim if event is not :crashed {
+    every id in old @seen { @seen.has(id) }
+  }
+
+  // It doesn't ignore a new request that may go farther: it forwards it, or replies.
+  claim if event is :heard(:request(heard))
+      and not (old @seen).has(heard.id)
+      and not heard.path.radios.has(@id)
+      and heard.path.radios.size < heard.radius {
+    result.requests.size == 1 or result.envelopes.any(envelope => envelope.body is :reply(_, _))
+  }
+
+  // A salvaged packet keeps its destination, and its route keeps the radios that it has passed.
+  claim if event is :hop_failed(failed) and failed.hop > 0 {
+    every envelope in result.envelopes {
+      if envelope.body is :packet(_) {
+        envelope.hop == failed.hop
+          and failed.route.radios[..failed.hop + 1].is_prefix_of(envelope.route.radios)
+          and envelope.route.last() == failed.route.last()
+      }
+    }
+  }
+
   var out = Output {}
   match event {
     :send(packet, target) => @send(packet, target, edit out)
