@@ -54,3 +54,21 @@ test "a time needs a unit, and has to be whole milliseconds within the limit" {
   time = each("1", "s", "-1s", "0.0005s", "1.5ms", "1000000000.001s", "99999999999999999999s")
   expect problem_in("at {time} send ann bob") == :bad_time(time)
 }
+
+test "a damaged scenario is read or refused, without a panic" (position: u16, new_byte: u8?) {
+  text = two_radios + """
+    range 90
+    at 1.5s send ann bob every 20ms until 2s
+    at 2s move bob 1 2 over 3s
+    at 3s crash ann  # a comment
+    at 4s restart ann
+    at 5s show bob
+    """
+  var bytes = copy text.bytes
+  index = Int(position) % bytes.size
+  if new_byte is some(byte) { bytes[index] = byte } else { bytes.remove(index) }
+  _ = parse(bytes.utf8_lossy()) catch invalid {
+    expect 1 <= invalid.line_number <= 9
+    return
+  }
+}

@@ -1,0 +1,149 @@
+// Random scenarios with movement and crashes. The rules in NOTES.md are checked from outside the
+// radios, against the trace of what went over the air.
+import random
+import ./history { Entry, History, Journey }
+import ./messages { RequestId }
+import ./network
+import ./radio { Step }
+import ./route { RadioId }
+import ./scenario { Scenario }
+
+const radio_count = 14
+
+// Times are multiples of 5ms, so that cues fall both during transmissions and just as they end.
+fn random_scenario(seed: u32) -> Scenario {
+  var rng = random.new(seed), text = "", time = 0
+  for id in 0..radio_count { text.add("radio r{id} {rng.below(320)} {rng.below(200)}\n") }
+  for _ in 0..120 {
+    time += 5 * rng.below(if rng.chance(0.02) { 2000 } else { 12 })
+    actor = rng.below(radio_count)
+    action = match rng.below(20) {
+      0 => "crash r{actor}"
+      1..=3 => "restart r{actor}"
+      4..=7 => "move r{actor} {rng.below(320)} {rng.below(200)}"
+      else => "send r{actor} r{(actor + 1 + rng.below(radio_count - 1)) % radio_count}"
+    }
+
+    text.add("at {time}ms {action}\n")
+  }
+
+  scenario.parse(text) catch invalid { panic("line {invalid.line_number} is invalid") }
+}
+
+data Whereabouts { x: Int, y: Int, is_running: Bool, crashes: Int }
+
+fn whereabouts(plan: Scenario, time: Duration) -> List<Whereabouts> {
+  var all = plan.stations.map(station => Whereabouts {
+    x: station.position.x,
+    y: station.position.y,
+    is_running: true,
+    crashes: 0,
+  })
+
+  for cue in plan.cues {
+    if cue.time > time { break }
+    match cue.action {
+      :move(id, to, _) => (all[id].x, all[id].y) = (to.x, to.y)
+      :crash(id) | :restart(id) => {
+        all[id].is_running = cue.action is :restart(_)
+        all[id].crashes += 1
+      }
+      :send(_, _) | :show(_) => {}
+    }
+  }
+
+  all
+}
+
+fn check_air(plan: Scenario, record: History) {
+  var forwarded = Set<(RadioId, Int, RequestId)>()
+  for sent in record.trace {
+    radios = whereabouts(plan, sent.time)
+    speaker = radios[sent.speaker]
+    expect speaker.is_running
+    for id, other in radios {
+      is_near = (other.x - speaker.x).pow(2) + (other.y - speaker.y).pow(2) <= 100 * 100
+      expect sent.listeners.has(id) == (id != sent.speaker and other.is_running and is_near)
+    }
+
+    if sent.message is :request(request) {
+      expect not forwarded.has((sent.speaker, speaker.crashes, request.id))
+      forwarded.add((sent.speaker, speaker.crashes, request.id))
+      expect request.path.last() == sent.speaker and request.path.hops() < request.radius
+    }
+  }
+}
+
+fn check_journey(packet: Int, journey: Journey, record: History) {
+  var visited: List<RadioId> = [journey.from]
+  for sent in record.trace {
+    :envelope(envelope) = sent.message else continue
+    if envelope.body != :packet(packet) { continue }
+    expect sent.speaker == visited.last()
+    expect envelope.route.radios.starts_with(visited) and envelope.route.last() == journey.to
+    if sent.listeners.has(envelope.addressee()) {
+      expect not visited.has(envelope.addressee())
+      visited.push(envelope.addressee())
+    }
+  }
+
+  receivers = journey.entries.filter(entry => entry.step is :relayed | :delivered)
+  expect receivers.map(entry => entry.radio) == visited[1..]
+
+  endings = journey.entries.filter(
+    entry => entry.step is :delivered | :no_route_found | :no_substitute | :lost_in_crash
+      | :sender_is_down
+  )
+  expect endings.size == 1
+  expect endings[0].radio == visited.last()
+  expect (endings[0].step is :delivered) == (visited.last() == journey.to)
+}
+
+// Every transmission belongs to a packet or a discovery, and a discovery is for a waiting packet.
+fn check_costs(record: History) {
+  attempts = record.discoveries.values().flat_map(discovery => discovery.attempts)
+  expect attempts.sum(attempt => attempt.requests) == record.tallies.sum(tally => tally.requests)
+  expect attempts.sum(attempt => attempt.replies) == record.tallies.sum(tally => tally.replies)
+
+  entries = record.journeys.flat_map(journey => journey.entries)
+  for id, discovery in record.discoveries {
+    expect entries.any(entry => entry.step == :waits(id) and entry.time == discovery.start)
+    expect discovery.progress is not :started(_)
+    expect discovery.attempts.all(attempt => attempt.time <= discovery.end)
+  }
+
+  expect record.tallies.sum(tally => tally.packets)
+    == entries.count(entry => entry.step is :sent(_) | :relayed | :salvaged(_))
+}
+
+fn checked_run(seed: u32) -> History {
+  plan = random_scenario(seed)
+  record = network.run(plan, keeps_trace: true)
+  expect record.journeys.size == plan.cues.count(cue => cue.action is :send(_, _))
+  check_air(plan, record)
+  for packet, journey in record.journeys { check_journey(packet, journey, record) }
+  check_costs(record)
+  record
+}
+
+test "the rules hold whatever moves or crashes" (seed: u32) { _ = checked_run(seed) }
+
+test "such runs have salvages, crashes and every way to end" {
+  var entries = List<Entry>()
+  for seed in 0..10 {
+    entries.append(checked_run(u32(seed)).journeys.flat_map(journey => journey.entries))
+  }
+
+  expect entries.any(entry => entry.step is :salvaged(_))
+  expect entries.any(entry => entry.step is :hop_broke(_, :down))
+  expect entries.any(entry => entry.step is :hop_broke(_, :out_of_range))
+  for ending in [Step.delivered, :no_route_found, :no_substitute, :lost_in_crash, :sender_is_down] {
+    expect entries.any(entry => entry.step == ending)
+  }
+}
+
+test "radios that move and crash stay silent if they have nothing to send" (seed: u32) {
+  var plan = random_scenario(seed)
+  plan.cues.retain(cue => cue.action is not :send(_, _))
+  expect network.run(plan, keeps_trace: true).trace.is_empty()
+}
