@@ -151,8 +151,8 @@ fn summary(history: History) -> Text {
   finding = history.tallies.sum(tally => tally.requests + tally.replies)
   errors = history.tallies.sum(tally => tally.errors)
   """
-    Delivered {delivered} of {history.journeys.size.with_noun("packet", "packets")}.
-    Carrying packets took {transmissions(carrying)}, discovery {finding}, and reporting breaks {errors}.
+    Delivered {delivered.with_commas()} of {history.journeys.size.with_noun("packet", "packets")}.
+    Carrying packets took {transmissions(carrying)}, discovery {finding.with_commas()}, and reporting breaks {errors.with_commas()}.
 
     """
 }
