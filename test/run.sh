@@ -10,3 +10,18 @@ code=0
 echo 'nonsense' | "$PROGRAM" 2> err || code=$?
 test "$code" = 1
 grep -q '^routes: line 1: ' err
+
+# The example that README.md describes.
+"$PROGRAM" "$(dirname "$0")/../examples/valley.txt" > out
+grep -q '5.020s  bob salvages it, by ann > bob > cat > dan$' out
+grep -qx 'Delivered 4 of 5 packets.' out
+
+# The largest numbers that a scenario may have.
+"$PROGRAM" > out <<'END'
+range 3000000000
+radio ann -1000000000 -1000000000
+radio bob 1000000000 1000000000
+at 1000000000s move ann 1000000000 1000000000 over 1000000000s
+at 1000000000s send ann bob
+END
+grep -qx 'Delivered 1 of 1 packet.' out

@@ -1,0 +1,20 @@
+#!/bin/sh
+# Runs large networks through the built program, $PROGRAM.
+set -e
+
+# No route is too long to be found.
+awk 'BEGIN {
+  for (i = 0; i < 1000; i++) print "radio r" i, i * 100, 0
+  print "at 0s send r0 r999"
+}' | "$PROGRAM" > out
+grep -q '^Packet 1, r0 to r999: delivered in .*, over 999 hops$' out
+
+# On a grid of 400 radios, one in seven walks off. Every packet's journey still ends.
+awk 'BEGIN {
+  for (i = 0; i < 400; i++) print "radio r" i, (i % 20) * 70, int(i / 20) * 70
+  for (i = 0; i < 400; i += 7) print "at 0s move r" i, (i * 37) % 1400, (i * 91) % 1400, "over 200s"
+  for (i = 0; i < 20; i++) print "at 1s send r" i * 9, "r" 399 - i * 9, "every 1s until 50s"
+}' | "$PROGRAM" > out
+test "$(grep -c '^Packet ' out)" = 1000
+test "$(grep -cE ' (receives it|drops it: .*)$' out)" = 1000
+grep -q ' salvages it, ' out
