@@ -17,3 +17,28 @@
    reached its destination by hops that worked.
 6. If nothing moves or crashes, a packet is delivered whenever a chain of radios leads to its
    destination.
+
+## Other rules
+- A request's radius stops doubling at one less than the number of radios, which no route can
+  exceed. The sender tries that radius three more times, after pauses of 1s, 2s and 4s, and then
+  drops the waiting packets. Any that came after the last request get a new discovery.
+- Each request waits for its round trip and one more hop. Any route to the target ends the search,
+  even an overheard one.
+- The target answers every copy of a request. A relay answers only the first, and then doesn't
+  forward it.
+- A discovery's cost is every transmission of its requests and replies, even those that come after
+  a route is found. Transmissions that fail, or that a crash cuts off, count too.
+- A radio uses its shortest route, and of equal ones the newest. Routes don't expire.
+- Links work both ways, so a break cuts routes in both directions, for everyone who hears of it.
+- A sender whose first hop fails keeps the packet, and tries another route or a discovery. It doesn't
+  send again a packet that a relay dropped.
+- A sender's next discovery warns of the links that have failed its packets since the last one.
+- Replies and errors aren't salvaged, and their loss isn't reported.
+- Who hears a transmission is decided as it ends. A radio can make several at once.
+- At the same instant, the scenario's lines come first, in the order they were written.
+- A radio keeps only its count of discoveries through a crash, so that its new requests aren't taken
+  for old ones. It goes on moving while it's down, and a packet that it's given then is lost.
+- Restarting a running radio crashes it first. Crashing one that's down does nothing.
+- Names are ASCII letters, digits, `-` and `_`. A radio can't send to itself.
+- So that arithmetic stays exact, coordinates are within a billion meters of 0, the range is at most
+  3 billion meters, and times are at most a billion seconds.
