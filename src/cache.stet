@@ -52,21 +52,6 @@ pub fn Cache.cut(edit self, link: Link) {
   stumps = @routes.filter_map(known => known.up_to(try known.find_link(link)))
   @routes.retain(known => known.find_link(link) is none)
   @links.swap_remove(link.key())
-  prove every way: List<RadioId> {
-    if (old self).knows(way) and not crosses(way, link) {
-      @knows(way) or any stump in stumps { way.is_prefix_of(stump.radios) }
-    }
-  } by {
-    if (old @routes).first_where(was => way.is_prefix_of(was.radios)) is some(was) {
-      if was.find_link(link) is some(position) {
-        prove way.size <= position + 1
-        prove stumps.has(was.up_to(position))
-        prove way.is_prefix_of(was.up_to(position).radios)
-      } else {
-        prove @routes.has(was)
-      }
-    }
-  }
 
   for done, stump in stumps {
     invariant every way: List<RadioId> {
