@@ -94,6 +94,10 @@ pub fn Radio.handle(edit self, event: Event) -> Output {
   }
 
   // It doesn't ignore a new request that may go farther: it forwards it, or replies.
+  claim every id in @seen {
+    (old @seen).has(id) or (event is :heard(:request(heard)) and heard.id == id)
+  }
+
   claim if event is :heard(:request(heard))
       and not (old @seen).has(heard.id)
       and not heard.path.radios.has(@id)
