@@ -159,3 +159,73 @@ test "a relay that's warned passes the request on, and doesn't answer with its s
   expect radio.hears(Request { ..request_by([0]), broken: [broken] })
     == Output { requests: [Request { ..request_by([0, 5]), broken: [broken] }] }
 }
+
+test "a sender warns of its own failed first hop, at once or in a later discovery" {
+  var radio = Radio(0, widest_radius: 8)
+  for relay in [1, 2] { _ = radio.gets(envelope_on([relay, 9], 0)) }
+  first = radio.handle(:send(7, 9)).envelopes[0]
+  second = radio.handle(:hop_failed(first)).envelopes[0]
+  expect radio.handle(:hop_failed(second)).requests[0].broken
+    == [Link { from: 0, to: 2 }, Link { from: 0, to: 1 }]
+}
+
+test "a radio doesn't warn of links that failed other radios' packets" {
+  var radio = Radio(each(1, 5), widest_radius: 8)
+  _ = radio.gets(envelope_on([2, 1, 0], 0, :error(broken, 7)))
+  expect radio.handle(:send(8, 9)).requests[0].broken.is_empty()
+}
+
+test "whoever hears a request learns the way back, from each copy" {
+  // A relay, and the target.
+  id = each(3, 9)
+  var radio = Radio(id, widest_radius: 8)
+  _ = radio.hears(request_by([0, 1, 2]))
+  _ = radio.hears(request_by([0, 4]))
+  expect radio.cache.routes == [route_of([id, 2, 1, 0]), route_of([id, 4, 0])]
+  expect radio.handle(:send(7, 0)).envelopes == [envelope_on([id, 4, 0], 0)]
+}
+
+test "a sender learns its neighbors by hearing them forward its request" {
+  var radio = Radio(0, widest_radius: 8)
+  expect radio.hears(request_by([0, 1])) == Output {}
+  expect radio.cache.routes == [route_of([0, 1])]
+}
+
+test "any overheard route ends a search, and only the search for its radio" {
+  var radio = Radio(0, widest_radius: 8)
+  timer = radio.handle(:send(7, 9)).timers[0]
+  other_timer = radio.handle(:send(8, 6)).timers[0]
+
+  theirs = RequestId { discovery: DiscoveryId { sender: 9, number: 0 }, attempt: 0 }
+  message = each(
+    Message.request(Request { id: theirs, target: 5, radius: 2, path: route_of([9, 4]) }),
+    Message.envelope(envelope_on([4, 9], 0, :packet(1))),
+    Message.envelope(envelope_on([9, 4, 5], 1, :error(broken, 1))),
+    Message.envelope(envelope_on([4, 9], 0, :reply(theirs, route_of([9, 4, 5])))),
+  )
+
+  way = route_of([0, 4, 9])
+  expect radio.handle(:heard(message)) == Output {
+    envelopes: [envelope_on([0, 4, 9], 0)],
+    notes: [:discovery(discovery, :found(way)), :packet(7, :sent(way))],
+  }
+
+  expect radio.handle(:woke(timer)) == Output {}
+  expect radio.handle(:woke(other_timer)).requests.size == 1
+}
+
+test "a crash forgets routes, searches, seen requests and breaks, but not the count of discoveries" {
+  var radio = Radio(3, widest_radius: 8)
+  timer = radio.handle(:send(7, 9)).timers[0]
+  _ = radio.hears(request_by([0, 1]))
+  _ = radio.gets(envelope_on([2, 1, 3], 1, :error(Link { from: 2, to: 4 }, 6)))
+  before = DiscoveryId { sender: 3, number: 0 }
+  expect radio.handle(:crashed)
+    == Output { notes: [:discovery(before, :cut_short), :packet(7, :lost_in_crash)] }
+
+  expect radio.cache.routes.is_empty()
+  expect radio.handle(:woke(timer)) == Output {}
+  expect radio.hears(request_by([0, 1])).requests == [request_by([0, 1, 3])]
+  after = radio.handle(:send(8, 9)).requests[0]
+  expect after.broken.is_empty() and after.id.discovery == DiscoveryId { sender: 3, number: 1 }
+}
