@@ -84,3 +84,10 @@ test "shows the air and a radio's routes, before and after a break" with scenari
     expect printed.starts_with(trace) and printed.contains(journey) and printed.contains(memories)
   })
 }
+
+test "a wrong option exits with 2" with scenarios {
+  with_tool(() => {
+    printed = run_command("--fast chain.txt")
+    expect printed.exit_code == 2 and printed.stdout == "" and printed.stderr.contains("--fast")
+  })
+}

@@ -25,3 +25,11 @@ at 1000000000s move ann 1000000000 1000000000 over 1000000000s
 at 1000000000s send ann bob
 END
 grep -qx 'Delivered 1 of 1 packet.' out
+
+# Output that can't be written. Not every system has this device.
+if [ -w /dev/full ]; then
+  code=0
+  "$PROGRAM" pair.txt > /dev/full 2> err || code=$?
+  test "$code" = 3
+  grep -q '^routes: the output is incomplete: ' err
+fi
