@@ -35,6 +35,8 @@
 - A sender's next discovery warns of the links that have failed its packets since the last one.
 - Replies and errors aren't salvaged, and their loss isn't reported.
 - Who hears a transmission is decided as it ends. A radio can make several at once.
+- A walking radio has covered a whole number of meters along each axis: the nearest, or of two, the
+  even one. A new move starts from wherever it has got to.
 - At the same instant, the scenario's lines come first, in the order they were written.
 - A radio keeps only its count of discoveries through a crash, so that its new requests aren't taken
   for old ones. It goes on moving while it's down, and a packet that it's given then is lost.

@@ -1,10 +1,10 @@
-// Random scenarios with movement and crashes. The rules in NOTES.md are checked from outside the
-// radios, against the trace of what went over the air.
+// Random scenarios with jumps, walks and crashes. The rules in NOTES.md are checked from outside
+// the radios, against the trace of what went over the air.
 import random
 import ./history { Entry, History, Journey }
 import ./messages { RequestId }
 import ./network
-import ./radio { Step }
+import ./radio { Cause, Step }
 import ./route { RadioId }
 import ./scenario { Scenario }
 
@@ -14,13 +14,14 @@ const radio_count = 14
 fn random_scenario(seed: u32) -> Scenario {
   var rng = random.new(seed), text = "", time = 0
   for id in 0..radio_count { text.add("radio r{id} {rng.below(320)} {rng.below(200)}\n") }
-  for _ in 0..120 {
+  for _ in 0..144 {
     time += 5 * rng.below(if rng.chance(0.02) { 2000 } else { 12 })
     actor = rng.below(radio_count)
-    action = match rng.below(20) {
+    action = match rng.below(24) {
       0 => "crash r{actor}"
       1..=3 => "restart r{actor}"
       4..=7 => "move r{actor} {rng.below(320)} {rng.below(200)}"
+      8..=11 => "move r{actor} {rng.below(320)} {rng.below(200)} over {5 * rng.below(400)}ms"
       else => "send r{actor} r{(actor + 1 + rng.below(radio_count - 1)) % radio_count}"
     }
 
@@ -30,12 +31,29 @@ fn random_scenario(seed: u32) -> Scenario {
   scenario.parse(text) catch invalid { panic("line {invalid.line_number} is invalid") }
 }
 
-data Whereabouts { x: Int, y: Int, is_running: Bool, crashes: Int }
+// One coordinate's latest move, in milliseconds. This is worked out apart from src/field.stet.
+data Walk { from: Int, to: Int, start: Int = 0, length: Int = 0 }
+
+// The distance covered is rounded to the nearest meter, and a half to the even one.
+fn Walk.at(self, time: Duration) -> Int {
+  elapsed = time.ms() - @start
+  if elapsed >= @length { return @to }
+  scaled = (@to - @from) * elapsed
+  (meters, left) = (scaled.floor_div(@length), scaled.floor_mod(@length))
+  rounds_up = 2 * left > @length or (2 * left == @length and meters % 2 != 0)
+  @from + meters + if rounds_up { 1 } else { 0 }
+}
+
+fn Walk.then(self, time: Duration, to: Int, length: Duration) -> Walk {
+  Walk { from: @at(time), to, start: time.ms(), length: length.ms() }
+}
+
+data Whereabouts { x: Walk, y: Walk, is_running: Bool, crashes: Int }
 
 fn whereabouts(plan: Scenario, time: Duration) -> List<Whereabouts> {
   var all = plan.stations.map(station => Whereabouts {
-    x: station.position.x,
-    y: station.position.y,
+    x: Walk { from: station.position.x, to: station.position.x },
+    y: Walk { from: station.position.y, to: station.position.y },
     is_running: true,
     crashes: 0,
   })
@@ -43,7 +61,10 @@ fn whereabouts(plan: Scenario, time: Duration) -> List<Whereabouts> {
   for cue in plan.cues {
     if cue.time > time { break }
     match cue.action {
-      :move(id, to, _) => (all[id].x, all[id].y) = (to.x, to.y)
+      :move(id, to, length) => {
+        all[id].x = all[id].x.then(cue.time, to.x, length)
+        all[id].y = all[id].y.then(cue.time, to.y, length)
+      }
       :crash(id) | :restart(id) => {
         all[id].is_running = cue.action is :restart(_)
         all[id].crashes += 1
@@ -62,7 +83,9 @@ fn check_air(plan: Scenario, record: History) {
     speaker = radios[sent.speaker]
     expect speaker.is_running
     for id, other in radios {
-      is_near = (other.x - speaker.x).pow(2) + (other.y - speaker.y).pow(2) <= 100 * 100
+      dx = other.x.at(sent.time) - speaker.x.at(sent.time)
+      dy = other.y.at(sent.time) - speaker.y.at(sent.time)
+      is_near = dx * dx + dy * dy <= 100 * 100
       expect sent.listeners.has(id) == (id != sent.speaker and other.is_running and is_near)
     }
 
@@ -116,12 +139,31 @@ fn check_costs(record: History) {
     == entries.count(entry => entry.step is :sent(_) | :relayed | :salvaged(_))
 }
 
+// A hop is reported as broken exactly when its addressee didn't hear it, and for the true reason.
+fn check_breaks(plan: Scenario, record: History) {
+  var breaks = List.filled(record.journeys.size, List<Entry>())
+  for sent in record.trace {
+    :envelope(envelope) = sent.message else continue
+    :packet(packet) = envelope.body else continue
+    next = envelope.addressee()
+    if sent.listeners.has(next) { continue }
+    cause: Cause = if whereabouts(plan, sent.time)[next].is_running { :out_of_range } else { :down }
+    step = Step.hop_broke(next, cause)
+    breaks[packet].push(Entry { time: sent.time, radio: sent.speaker, step })
+  }
+
+  for packet, journey in record.journeys {
+    expect journey.entries.filter(entry => entry.step is :hop_broke(_, _)) == breaks[packet]
+  }
+}
+
 fn checked_run(seed: u32) -> History {
   plan = random_scenario(seed)
   record = network.run(plan, keeps_trace: true)
   expect record.journeys.size == plan.cues.count(cue => cue.action is :send(_, _))
   check_air(plan, record)
   for packet, journey in record.journeys { check_journey(packet, journey, record) }
+  check_breaks(plan, record)
   check_costs(record)
   record
 }
