@@ -11,7 +11,7 @@ import ./scenario { Scenario }
 const radio_count = 14
 
 // Times are multiples of 5ms, so that cues fall both during transmissions and just as they end.
-fn random_scenario(seed: u32) -> Scenario {
+pub fn random_scenario(seed: u32) -> Scenario {
   var rng = random.new(seed), text = "", time = 0
   for id in 0..radio_count { text.add("radio r{id} {rng.below(320)} {rng.below(200)}\n") }
   for _ in 0..144 {
