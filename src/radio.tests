@@ -229,3 +229,36 @@ test "a crash forgets routes, searches, seen requests and breaks, but not the co
   after = radio.handle(:send(8, 9)).requests[0]
   expect after.broken.is_empty() and after.id.discovery == DiscoveryId { sender: 3, number: 1 }
 }
+
+test "a discovery warns of every break since the last one, and of each only once" {
+  var radio = Radio(0, widest_radius: 8)
+  other = Link { from: 2, to: 4 }
+  for link in [broken, other, broken] { _ = radio.gets(envelope_on([2, 1, 0], 1, :error(link, 7))) }
+  expect radio.handle(:send(8, 9)).requests[0].broken == [broken, other]
+}
+
+test "a timer that's left over from one search doesn't hurry the next" {
+  var radio = Radio(0, widest_radius: 8)
+  stale = radio.handle(:send(7, 9)).timers[0]
+  packet = radio.gets(envelope_on([9, 0], 0, :reply(first_request, route_of([0, 9])))).envelopes[0]
+  expect radio.handle(:hop_failed(packet)).requests.size == 1
+  expect radio.handle(:woke(stale)) == Output {}
+}
+
+test "a crash loses the packets that joined a search late too" {
+  var radio = Radio(0, widest_radius: 8)
+  for packet in [7, 8] { _ = radio.handle(:send(packet, 9)) }
+  expect radio.handle(:crashed).notes[1..]
+    == [:packet(7, :lost_in_crash), :packet(8, :lost_in_crash)]
+}
+
+test "a relay acts on the first copy of a request only, even if it didn't forward that" {
+  var answerer = Radio(3, widest_radius: 8)
+  _ = answerer.gets(envelope_on([5, 9], 0))
+  expect answerer.hears(request_by([0, 1])).envelopes.size == 1
+  expect answerer.hears(request_by([0, 2])) == Output {}
+
+  var at_the_edge = Radio(3, widest_radius: 8)
+  expect at_the_edge.hears(request_by([0, 1], radius: 2)) == Output {}
+  expect at_the_edge.hears(request_by([0], radius: 2)) == Output {}
+}

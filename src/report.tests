@@ -107,3 +107,11 @@ test "says how each packet was lost, and how each discovery failed" {
 
     """
 }
+
+test "a radio's routes are listed by name" {
+  expect report_of(fork + "at 0s send eve dan\nat 1s send ann bob\nat 2s show bob").contains("""
+    At 2.000s, bob remembers 2 routes
+      bob > ann
+      bob > eve > dan
+    """)
+}

@@ -1,11 +1,12 @@
 // Random scenarios with jumps, walks and crashes. The rules in NOTES.md are checked from outside
 // the radios, against the trace of what went over the air.
 import random
-import ./history { Entry, History, Journey }
-import ./messages { RequestId }
+import ./helpers { route_of }
+import ./history { Entry, History, Journey, Tally, Transmission }
+import ./messages { Envelope, RequestId }
 import ./network
 import ./radio { Cause, Step }
-import ./route { RadioId }
+import ./route { Link, RadioId }
 import ./scenario { Scenario }
 
 const radio_count = 14
@@ -157,6 +158,34 @@ fn check_breaks(plan: Scenario, record: History) {
   }
 }
 
+// What a relay owes: the next hop of an envelope that reaches it, or an error for a failed packet.
+fn owed_after(sent: Transmission) -> Envelope? {
+  :envelope(envelope) = sent.message else return none
+  if sent.listeners.has(envelope.addressee()) {
+    if envelope.addressee() == envelope.route.last() { return none }
+    return Envelope { ..envelope, hop: envelope.hop + 1 }
+  }
+
+  :packet(packet) = envelope.body else return none
+  if envelope.hop == 0 { return none }
+  way_back = route_of(envelope.route.radios[..envelope.hop + 1].reversed())
+  broken = Link { from: sent.speaker, to: envelope.addressee() }
+  Envelope { route: way_back, hop: 0, body: :error(broken, packet) }
+}
+
+// It's heard 10ms later, unless the relay crashes first.
+fn check_relays(plan: Scenario, record: History) {
+  on_the_air = Set.of(record.trace.map(sent => (sent.time, sent.message)))
+  for sent in record.trace {
+    owed = owed_after(sent) else continue
+    due = sent.time + 10ms
+    relay = owed.speaker()
+    has_crashed =
+      whereabouts(plan, due)[relay].crashes > whereabouts(plan, sent.time)[relay].crashes
+    expect on_the_air.has((due, :envelope(owed))) == not has_crashed
+  }
+}
+
 fn checked_run(seed: u32) -> History {
   plan = random_scenario(seed)
   record = network.run(plan, keeps_trace: true)
@@ -164,6 +193,7 @@ fn checked_run(seed: u32) -> History {
   check_air(plan, record)
   for packet, journey in record.journeys { check_journey(packet, journey, record) }
   check_breaks(plan, record)
+  check_relays(plan, record)
   check_costs(record)
   record
 }
@@ -188,4 +218,36 @@ test "radios that move and crash stay silent if they have nothing to send" (seed
   var plan = random_scenario(seed)
   plan.cues.retain(cue => cue.action is not :send(_, _))
   expect network.run(plan, keeps_trace: true).trace.is_empty()
+}
+
+// A crash can cut off a transmission, which is then counted but isn't in the trace.
+test "without crashes, each radio and each flood costs just what the trace shows" (seed: u32) {
+  var plan = random_scenario(seed)
+  plan.cues.retain(cue => cue.action is not :crash(_) | :restart(_))
+  record = network.run(plan, keeps_trace: true)
+
+  var tallies = List.filled(radio_count, Tally {}), floods = Map<RequestId, Tally>()
+  for sent in record.trace {
+    edit tally = tallies[sent.speaker]
+    match sent.message {
+      :request(request) => {
+        tally.requests += 1
+        floods.get_or_insert(request.id, Tally {}).requests += 1
+      }
+      :envelope(envelope) => match envelope.body {
+        :packet(_) => tally.packets += 1
+        :error(_, _) => tally.errors += 1
+        :reply(id, _) => {
+          tally.replies += 1
+          floods[id].replies += 1
+        }
+      }
+    }
+  }
+
+  expect record.tallies == tallies
+  for id, flood in floods {
+    attempt = record.discovery(id.discovery).attempts[id.attempt]
+    expect (attempt.requests, attempt.replies) == (flood.requests, flood.replies)
+  }
 }
