@@ -64,11 +64,32 @@ pub fn Cache.cut(edit self, link: Link) {
   }
 }
 
+// Whether the way leads from the end of a route to the target, and not back through that route.
+pub spec fn finishes(way: [RadioId], so_far: [RadioId], target: RadioId) -> Bool {
+  way.size > 1
+    and so_far.size > 0
+    and way[0] == so_far[so_far.size - 1]
+    and way[way.size - 1] == target
+    and every i in 1..way.size { not so_far.has(way[i]) }
+}
+
 // Finishes a route that has come as far as this radio, in the fewest hops that don't lead back
 // through it. Of equally short ways, the newest is the likeliest to work still.
 pub fn Cache.complete(self, so_far: Route, target: RadioId) -> Route? {
   claim if result is some(whole) {
     so_far.radios.is_prefix_of(whole.radios) and whole.last() == target
+  }
+
+  // The rest is a way that it remembers.
+  claim if result is some(whole) and so_far.last() != target {
+    @knows(whole.radios[so_far.hops()..])
+  }
+
+  // It finds a route if any remembered way will do, and none of those is shorter.
+  claim every way: List<RadioId> {
+    if @knows(way) and finishes(way, so_far.radios, target) {
+      result is some(whole) and whole.radios.size < so_far.radios.size + way.size
+    }
   }
 
   var best: Route? = none

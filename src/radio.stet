@@ -1,8 +1,8 @@
 // The rules that each radio follows. A radio knows nothing of positions, clocks or other radios'
 // memories: it's handed one event at a time, and answers with what it wants done.
-import ./cache { Cache }
+import ./cache { Cache, finishes }
 import ./messages { Body, DiscoveryId, Envelope, Message, PacketId, Request, RequestId }
-import ./route { Link, RadioId, Route }
+import ./route { Link, RadioId, Route, crosses }
 import ./search { Search }
 
 pub type Event =
@@ -113,6 +113,35 @@ pub fn Radio.handle(edit self, event: Event) -> Output {
           and failed.route.radios[..failed.hop + 1].is_prefix_of(envelope.route.radios)
           and envelope.route.last() == failed.route.last()
       }
+    }
+  }
+
+  // It salvages the packet if any remembered way will do, and none of those is shorter.
+  claim if event is :hop_failed(failed) and failed.hop > 0 and failed.body is :packet(_) {
+    every way: List<RadioId> {
+      if (old @cache).knows(way)
+          and not crosses(way, failed.link())
+          and finishes(way, failed.route.radios[..failed.hop + 1], failed.route.last()) {
+        any envelope in result.envelopes {
+          envelope.body == failed.body and envelope.route.radios.size <= failed.hop + way.size
+        }
+      }
+    }
+  }
+
+  // Salvaged or not, it sends word of the break back the way that the packet came.
+  claim if event is :hop_failed(failed) and failed.hop > 0 and failed.body is :packet(packet) {
+    any envelope in result.envelopes {
+      envelope.body == :error(failed.link(), packet)
+        and envelope.hop == 0
+        and envelope.route.radios == failed.route.radios[..failed.hop + 1].reversed()
+    }
+  }
+
+  // It never answers a failed hop by sending something over the same hop.
+  claim if event is :hop_failed(failed) and failed.speaker() == @id {
+    every envelope in result.envelopes {
+      envelope.speaker() == @id and envelope.addressee() != failed.addressee()
     }
   }
 
