@@ -43,9 +43,9 @@ pub fn Cache.cut(edit self, link: Link) {
     any was in old @routes { known.radios.is_prefix_of(was.radios) }
   }
 
-  // It forgets nothing else.
+  // It forgets the ways that cross the link, and nothing else.
   claim every way: List<RadioId> {
-    if (old self).knows(way) and not crosses(way, link) { @knows(way) }
+    @knows(way) == ((old self).knows(way) and not crosses(way, link))
   }
 
   if not @links.has(link.key()) { return }

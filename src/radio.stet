@@ -71,11 +71,42 @@ pub spec fn reports_break(event: Event, link: Link) -> Bool {
   }
 }
 
+spec fn is_reported_broken(way: [RadioId], event: Event) -> Bool {
+  match event {
+    :hop_failed(envelope) => crosses(way, envelope.link())
+    :heard(:envelope(envelope)) => envelope.body is :error(broken, _) and crosses(way, broken)
+    :heard(:request(request)) => any link in request.broken { crosses(way, link) }
+    :send(_, _) | :woke(_) | :crashed => false
+  }
+}
+
+// Every message teaches a route: a request's path, what a reply found, or else its own.
+spec fn teaches(event: Event, way: [RadioId], listener: RadioId) -> Bool {
+  way.size > 1 and match event {
+    :heard(:request(request)) => request.path.teaches(way, request.path.last(), listener)
+    :heard(:envelope(envelope)) => match envelope.body {
+      :reply(_, found) => found.teaches(way, envelope.speaker(), listener)
+      :packet(_) | :error(_, _) => envelope.route.teaches(way, envelope.speaker(), listener)
+    }
+    :send(_, _) | :hop_failed(_) | :woke(_) | :crashed => false
+  }
+}
+
 // Everything that changes a radio, or that it transmits, goes through here.
 pub fn Radio.handle(edit self, event: Event) -> Output {
   // Once it has learned of a broken link, none of its routes crosses it.
   claim every link: Link {
     if reports_break(event, link) { @cache.avoids(link) }
+  }
+
+  // It remembers what it knew and what it has just heard, but for ways that cross such a link. It
+  // forgets nothing else, and makes nothing up.
+  claim if event is not :crashed {
+    every way: List<RadioId> {
+      @cache.knows(way)
+        == (((old @cache).knows(way) or teaches(event, way, @id))
+          and not is_reported_broken(way, event))
+    }
   }
 
   // It forwards a request only if it hasn't seen it, and then remembers it until it crashes. Any
@@ -167,6 +198,11 @@ pub fn Radio.handle(edit self, event: Event) -> Output {
 fn Radio.route_to(self, target: RadioId) -> Route? { @cache.complete(Route.at(@id), target) }
 
 fn Radio.learn(edit self, route: Route, speaker: RadioId) {
+  claim every way: List<RadioId> {
+    @cache.knows(way)
+      == ((old @cache).knows(way) or (way.size > 1 and route.teaches(way, speaker, @id)))
+  }
+
   for fragment in route.fragments(speaker, listener: @id) { @cache.learn(fragment) }
 }
 
@@ -223,8 +259,24 @@ fn Radio.finish_searches(edit self, edit out: Output) {
 }
 
 fn Radio.hear_request(edit self, request: Request, edit out: Output) {
+  claim every way: List<RadioId> {
+    @cache.knows(way)
+      == (((old @cache).knows(way)
+          or (way.size > 1 and request.path.teaches(way, request.path.last(), @id)))
+        and not any link in request.broken { crosses(way, link) })
+  }
+
   @learn(request.path, speaker: request.path.last())
-  for link in request.broken { @cache.cut(link) }
+  spec taught = @cache
+  for done, link in request.broken {
+    invariant every way: List<RadioId> {
+      @cache.knows(way)
+        == (taught.knows(way) and not any i in 0..done { crosses(way, request.broken[i]) })
+    }
+
+    @cache.cut(link)
+  }
+
   path = request.path.extended(@id) else return
 
   // The target answers every copy, so that the sender and the relays have spare routes.

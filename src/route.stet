@@ -99,9 +99,32 @@ pub fn Route.find_link(self, link: Link) -> Size? {
   none
 }
 
+// Whether the way is a listener's hop to the start of a branch, and then some of the branch. If the
+// branch passes through the listener, the way stops before that, or else begins there.
+spec fn follows(way: [RadioId], branch: [RadioId], listener: RadioId) -> Bool {
+  if branch.find(listener) is some(own) {
+    way.is_prefix_of([listener] + branch[..own]) or way.is_prefix_of(branch[own..])
+  } else {
+    way.is_prefix_of([listener] + branch)
+  }
+}
+
+// Whether the way follows the route from the speaker, toward either of its ends.
+pub spec fn Route.teaches(self, way: [RadioId], speaker: RadioId, listener: RadioId) -> Bool {
+  opaque
+  @radios.find(speaker) is some(position)
+    and (follows(way, @radios[..position + 1].reversed(), listener)
+      or follows(way, @radios[position..], listener))
+}
+
 // What a listener can learn when it hears a speaker on this route. It's one hop from the speaker,
 // so it can follow the route from there in both directions. Each fragment starts at the listener.
 pub fn Route.fragments(self, speaker: RadioId, listener: RadioId) -> List<Route> {
+  claim every fragment in result { fragment.first() == listener }
+  claim every way: List<RadioId> {
+    @teaches(way, speaker, listener) == any fragment in result { way.is_prefix_of(fragment.radios) }
+  }
+
   position = @radios.find(speaker) else return []
   var fragments = List<Route>()
   for branch in [@up_to(position).reversed(), @onward_from(position)] {
