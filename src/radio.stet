@@ -92,6 +92,25 @@ spec fn teaches(event: Event, way: [RadioId], listener: RadioId) -> Bool {
   }
 }
 
+// The two ways for a sender to learn that a link has failed one of its own packets.
+spec fn fails_own_packet(event: Event, link: Link, sender: RadioId) -> Bool {
+  reports_break(event, link) and match event {
+    :hop_failed(envelope) => envelope.hop == 0 and envelope.body is :packet(_)
+    :heard(:envelope(envelope)) =>
+      envelope.addressee() == sender and envelope.route.last() == sender
+    else => false
+  }
+}
+
+// The first request of a discovery that the event has made the radio begin.
+spec fn opening_request(event: Event, out: Output) -> Request? {
+  if event is not :heard(_) and out.requests is [request] and request.id.attempt == 0 {
+    request
+  } else {
+    none
+  }
+}
+
 // Everything that changes a radio, or that it transmits, goes through here.
 pub fn Radio.handle(edit self, event: Event) -> Output {
   // Once it has learned of a broken link, none of its routes crosses it.
@@ -174,6 +193,34 @@ pub fn Radio.handle(edit self, event: Event) -> Output {
     every envelope in result.envelopes {
       envelope.speaker() == @id and envelope.addressee() != failed.addressee()
     }
+  }
+
+  // Its next discovery warns of just the links that have failed its packets since the last one.
+  claim if event is not :crashed {
+    every link: Link {
+      is_due = (old @unannounced).has(link) or fails_own_packet(event, link, @id)
+      if opening_request(event, result) is some(request) {
+        request.broken.has(link) == is_due and not @unannounced.has(link)
+      } else {
+        @unannounced.has(link) == is_due
+      }
+    }
+  }
+
+  // Each discovery takes a new number, even after a crash, so it isn't taken for an old one.
+  claim @id == old @id and @discoveries_started >= old @discoveries_started
+  claim if opening_request(event, result) is some(request) {
+    old @discoveries_started <= request.id.discovery.number < @discoveries_started
+  }
+
+  // It forgets everything else in a crash, and transmits nothing as it goes down.
+  claim if event is :crashed {
+    @cache.routes.is_empty()
+      and @seen.is_empty()
+      and @searches.is_empty()
+      and @unannounced.is_empty()
+      and result.requests.is_empty()
+      and result.envelopes.is_empty()
   }
 
   var out = Output {}
