@@ -57,9 +57,21 @@ pub type Radio {
   discoveries_started: Size = 0,
 }
   claim every _, search in @searches { search.request.discovery.sender == @id }
+  claim every route in @cache.routes { route.first() == @id }
 
 // `widest_radius` is the most hops that a route in this network could have.
-pub fn Radio.new(id: RadioId, widest_radius: Size) -> Radio { Radio { id, widest_radius } }
+pub fn Radio.new(id: RadioId, widest_radius: Size) -> Radio {
+  claim result.searches_only_for_strangers()
+
+  Radio { id, widest_radius }
+}
+
+// Whether it remembers no way to any radio that it's searching for.
+spec fn Radio.searches_only_for_strangers(self) -> Bool {
+  every way: List<RadioId> {
+    if @cache.knows(way) { not @searches.has(way[way.size - 1]) }
+  }
+}
 
 // The three ways to learn of a broken link.
 pub spec fn reports_break(event: Event, link: Link) -> Bool {
@@ -223,6 +235,9 @@ pub fn Radio.handle(edit self, event: Event) -> Output {
       and result.envelopes.is_empty()
   }
 
+  // Any route ends a search, however it was learned.
+  claim if (old self).searches_only_for_strangers() { @searches_only_for_strangers() }
+
   var out = Output {}
   match event {
     :send(packet, target) => @send(packet, target, edit out)
@@ -242,7 +257,21 @@ pub fn Radio.handle(edit self, event: Event) -> Output {
   out
 }
 
-fn Radio.route_to(self, target: RadioId) -> Route? { @cache.complete(Route.at(@id), target) }
+fn Radio.route_to(self, target: RadioId) -> Route? {
+  claim every way: List<RadioId> {
+    if @cache.knows(way) and way[way.size - 1] == target {
+      result is some(route) and route.radios.size <= way.size
+    }
+  }
+
+  prove every way: List<RadioId> {
+    if @cache.knows(way) and way[way.size - 1] == target {
+      finishes(way, Route.at(@id).radios, target)
+    }
+  }
+
+  @cache.complete(Route.at(@id), target)
+}
 
 fn Radio.learn(edit self, route: Route, speaker: RadioId) {
   claim every way: List<RadioId> {
@@ -297,7 +326,16 @@ fn Radio.wake(edit self, timer: Timer, edit out: Output) {
 
 // Any route ends a search, whether it came in a reply or was overheard.
 fn Radio.finish_searches(edit self, edit out: Output) {
-  for target in @searches.keys() {
+  claim @searches_only_for_strangers()
+
+  targets = @searches.keys()
+  for done, target in targets {
+    invariant every way: List<RadioId> {
+      if @cache.knows(way) and @searches.has(way[way.size - 1]) {
+        any later in done..targets.size { targets[later] == way[way.size - 1] }
+      }
+    }
+
     route = @route_to(target) else continue
     search = @searches.swap_remove(target) else panic("a search is only finished once")
     out.notes.push(:discovery(search.request.discovery, :found(route)))
