@@ -123,6 +123,27 @@ spec fn opening_request(event: Event, out: Output) -> Request? {
   }
 }
 
+spec fn Radio.holds(self, packet: PacketId, target: RadioId) -> Bool {
+  @searches.get(target) is some(search)
+    and (search.asked_for.has(packet) or search.latecomers.has(packet))
+}
+
+// Whether the event hands a sender a packet: a new one, or one whose first hop has failed.
+spec fn hands_over(event: Event, packet: PacketId, target: RadioId) -> Bool {
+  match event {
+    :send(given, to) => given == packet and to == target
+    :hop_failed(failed) =>
+      failed.hop == 0 and failed.body == :packet(packet) and failed.route.last() == target
+    :heard(_) | :woke(_) | :crashed => false
+  }
+}
+
+spec fn Output.launches(self, packet: PacketId, target: RadioId) -> Bool {
+  any envelope in @envelopes {
+    envelope.body == :packet(packet) and envelope.hop == 0 and envelope.route.last() == target
+  }
+}
+
 // Everything that changes a radio, or that it transmits, goes through here.
 pub fn Radio.handle(edit self, event: Event) -> Output {
   // Once it has learned of a broken link, none of its routes crosses it.
@@ -238,6 +259,41 @@ pub fn Radio.handle(edit self, event: Event) -> Output {
   // Any route ends a search, however it was learned.
   claim if (old self).searches_only_for_strangers() { @searches_only_for_strangers() }
 
+  // A sender never loses a packet in silence. It keeps it, sends it, or notes why it's lost.
+  claim every packet: PacketId {
+    every target: RadioId {
+      if (old self).holds(packet, target) or hands_over(event, packet, target) {
+        @holds(packet, target)
+          or result.launches(packet, target)
+          or (event is :woke(_) and result.notes.has(:packet(packet, :no_route_found)))
+          or (event is :crashed and result.notes.has(:packet(packet, :lost_in_crash)))
+      }
+    }
+  }
+
+  // Nor does a relay: it passes on what reaches it, and notes a packet that it can't salvage.
+  claim if event is :heard(:envelope(heard))
+      and heard.addressee() == @id
+      and heard.route.last() != @id {
+    any next in result.envelopes {
+      next.route == heard.route and next.hop == heard.hop + 1 and next.body == heard.body
+    }
+  }
+
+  claim if event is :hop_failed(failed) and failed.hop > 0 and failed.body is :packet(packet) {
+    result.notes.has(:packet(packet, :no_substitute))
+      == not any envelope in result.envelopes { envelope.body == failed.body }
+  }
+
+  // It calls a packet delivered exactly when that reaches it as the end of its route.
+  claim every packet: PacketId {
+    result.notes.has(:packet(packet, :delivered))
+      == (event is :heard(:envelope(heard))
+        and heard.body == :packet(packet)
+        and heard.addressee() == @id
+        and heard.route.last() == @id)
+  }
+
   var out = Output {}
   match event {
     :send(packet, target) => @send(packet, target, edit out)
@@ -299,7 +355,7 @@ fn Radio.start_search(edit self, target: RadioId, packets: [PacketId], edit out:
   discovery = DiscoveryId { sender: @id, number: @discoveries_started }
   @discoveries_started += 1
   out.notes.push(:discovery(discovery, :started(target)))
-  for packet in packets { out.notes.push(:packet(packet, :waits(discovery))) }
+  out.note_all(packets, :waits(discovery))
 
   search = Search(discovery, @widest_radius, packets, broken: @unannounced.take())
   out.ask(@id, target, search)
@@ -307,6 +363,14 @@ fn Radio.start_search(edit self, target: RadioId, packets: [PacketId], edit out:
 }
 
 fn Radio.wake(edit self, timer: Timer, edit out: Output) {
+  claim every packet: PacketId {
+    every target: RadioId {
+      if (old self).holds(packet, target) {
+        @holds(packet, target) or out.notes.has(:packet(packet, :no_route_found))
+      }
+    }
+  }
+
   // Timers aren't canceled, so this one's search may be over.
   edit search = @searches.get(timer.target) else return
   if search.request != timer.request { return }
@@ -316,7 +380,7 @@ fn Radio.wake(edit self, timer: Timer, edit out: Output) {
   }
 
   out.notes.push(:discovery(search.request.discovery, :gave_up))
-  for packet in search.asked_for { out.notes.push(:packet(packet, :no_route_found)) }
+  out.note_all(search.asked_for, :no_route_found)
 
   // The network may have changed since the last request, so packets that came later get their own.
   latecomers = copy search.latecomers
@@ -327,6 +391,15 @@ fn Radio.wake(edit self, timer: Timer, edit out: Output) {
 // Any route ends a search, whether it came in a reply or was overheard.
 fn Radio.finish_searches(edit self, edit out: Output) {
   claim @searches_only_for_strangers()
+  claim every packet: PacketId {
+    every target: RadioId {
+      if (old self).holds(packet, target) { @holds(packet, target) or out.launches(packet, target) }
+    }
+  }
+
+  claim every packet: PacketId {
+    out.notes.has(:packet(packet, :delivered)) == (old out).notes.has(:packet(packet, :delivered))
+  }
 
   targets = @searches.keys()
   for done, target in targets {
@@ -336,10 +409,16 @@ fn Radio.finish_searches(edit self, edit out: Output) {
       }
     }
 
+    invariant every packet: PacketId {
+      every to: RadioId {
+        if (old self).holds(packet, to) { @holds(packet, to) or out.launches(packet, to) }
+      }
+    }
+
     route = @route_to(target) else continue
     search = @searches.swap_remove(target) else panic("a search is only finished once")
     out.notes.push(:discovery(search.request.discovery, :found(route)))
-    for packet in search.packets() { out.launch(packet, route) }
+    out.launch_all(search.packets(), route)
   }
 }
 
@@ -432,12 +511,44 @@ fn Radio.recover(edit self, envelope: Envelope, edit out: Output) {
 }
 
 fn Radio.crash(edit self, edit out: Output) {
+  claim @cache.routes.is_empty()
+    and @seen.is_empty()
+    and @searches.is_empty()
+    and @unannounced.is_empty()
+  claim every packet: PacketId {
+    every target: RadioId {
+      if (old self).holds(packet, target) { out.notes.has(:packet(packet, :lost_in_crash)) }
+    }
+  }
+
+  claim every packet: PacketId {
+    out.notes.has(:packet(packet, :delivered)) == (old out).notes.has(:packet(packet, :delivered))
+  }
+
   for _, search in @searches {
+    invariant every packet: PacketId {
+      every target: RadioId {
+        if @holds(packet, target) and not _rest.has(target) {
+          out.notes.has(:packet(packet, :lost_in_crash))
+        }
+      }
+    }
+
     out.notes.push(:discovery(search.request.discovery, :cut_short))
-    for packet in search.packets() { out.notes.push(:packet(packet, :lost_in_crash)) }
+    out.note_all(search.packets(), :lost_in_crash)
   }
 
   self = Radio { id: @id, widest_radius: @widest_radius, discoveries_started: @discoveries_started }
+}
+
+fn Output.note_all(edit self, packets: [PacketId], step: Step) {
+  claim every note: Note {
+    @notes.has(note)
+      == ((old @notes).has(note)
+        or (note is :packet(packet, noted) and noted == step and packets.has(packet)))
+  }
+
+  for packet in packets { @notes.push(:packet(packet, step)) }
 }
 
 fn Output.ask(edit self, sender: RadioId, target: RadioId, search: Search) {
@@ -460,4 +571,14 @@ fn Output.post(edit self, route: Route, body: Body) {
 fn Output.launch(edit self, packet: PacketId, route: Route) {
   @notes.push(:packet(packet, :sent(route)))
   @post(route, :packet(packet))
+}
+
+fn Output.launch_all(edit self, packets: [PacketId], route: Route) {
+  claim every packet in packets { @launches(packet, route.last()) }
+  claim (old @envelopes).is_prefix_of(@envelopes)
+  claim every packet: PacketId {
+    @notes.has(:packet(packet, :delivered)) == (old @notes).has(:packet(packet, :delivered))
+  }
+
+  for packet in packets { @launch(packet, route) }
 }
