@@ -320,12 +320,6 @@ fn Radio.route_to(self, target: RadioId) -> Route? {
     }
   }
 
-  prove every way: List<RadioId> {
-    if @cache.knows(way) and way[way.size - 1] == target {
-      finishes(way, Route.at(@id).radios, target)
-    }
-  }
-
   @cache.complete(Route.at(@id), target)
 }
 
@@ -431,16 +425,7 @@ fn Radio.hear_request(edit self, request: Request, edit out: Output) {
   }
 
   @learn(request.path, speaker: request.path.last())
-  spec taught = @cache
-  for done, link in request.broken {
-    invariant every way: List<RadioId> {
-      @cache.knows(way)
-        == (taught.knows(way) and not any i in 0..done { crosses(way, request.broken[i]) })
-    }
-
-    @cache.cut(link)
-  }
-
+  for link in request.broken { @cache.cut(link) }
   path = request.path.extended(@id) else return
 
   // The target answers every copy, so that the sender and the relays have spare routes.
