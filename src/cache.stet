@@ -21,6 +21,13 @@ pub spec fn Cache.knows(self, way: [RadioId]) -> Bool {
   way.size > 1 and any route in @routes { way.is_prefix_of(route.radios) }
 }
 
+// Whether it knows the route, and no shorter way to the same radio.
+pub spec fn Cache.prefers(self, route: Route) -> Bool {
+  @knows(route.radios) and every way: List<RadioId> {
+    if @knows(way) and way[way.size - 1] == route.last() { route.radios.size <= way.size }
+  }
+}
+
 pub fn Cache.new() -> Cache { Cache { routes: [], links: Set() } }
 
 pub fn Cache.learn(edit self, route: Route) {

@@ -144,6 +144,12 @@ spec fn Output.launches(self, packet: PacketId, target: RadioId) -> Bool {
   }
 }
 
+spec fn Output.launches_by_best_routes(self, cache: Cache) -> Bool {
+  every envelope in @envelopes {
+    if envelope.body is :packet(_) and envelope.hop == 0 { cache.prefers(envelope.route) }
+  }
+}
+
 // Everything that changes a radio, or that it transmits, goes through here.
 pub fn Radio.handle(edit self, event: Event) -> Output {
   // Once it has learned of a broken link, none of its routes crosses it.
@@ -172,6 +178,13 @@ pub fn Radio.handle(edit self, event: Event) -> Output {
     }
   }
 
+  // It adds its name and changes nothing else, and never takes a request past its radius.
+  claim if event is :heard(:request(heard)) and result.requests is [request] {
+    request.path.radios == heard.path.radios + [@id]
+      and request.path.radios.size <= heard.radius
+      and request == Request { ..heard, path: request.path }
+  }
+
   claim if event is not :crashed {
     every id in old @seen { @seen.has(id) }
   }
@@ -188,13 +201,18 @@ pub fn Radio.handle(edit self, event: Event) -> Output {
     result.requests.size == 1 or result.envelopes.any(envelope => envelope.body is :reply(_, _))
   }
 
-  // A salvaged packet keeps its destination, and its route keeps the radios that it has passed.
+  // A packet leaves its sender by a shortest remembered route.
+  claim result.launches_by_best_routes(@cache)
+
+  // A salvaged packet keeps its destination, and its route keeps the radios that it has passed. The
+  // rest of that route is a remembered one.
   claim if event is :hop_failed(failed) and failed.hop > 0 {
     every envelope in result.envelopes {
       if envelope.body is :packet(_) {
         envelope.hop == failed.hop
           and failed.route.radios[..failed.hop + 1].is_prefix_of(envelope.route.radios)
           and envelope.route.last() == failed.route.last()
+          and @cache.knows(envelope.route.radios[envelope.hop..])
       }
     }
   }
@@ -320,6 +338,8 @@ fn Radio.route_to(self, target: RadioId) -> Route? {
     }
   }
 
+  claim if result is some(route) and route.hops() > 0 { @cache.prefers(route) }
+
   @cache.complete(Route.at(@id), target)
 }
 
@@ -385,6 +405,7 @@ fn Radio.wake(edit self, timer: Timer, edit out: Output) {
 // Any route ends a search, whether it came in a reply or was overheard.
 fn Radio.finish_searches(edit self, edit out: Output) {
   claim @searches_only_for_strangers()
+  claim if (old out).launches_by_best_routes(@cache) { out.launches_by_best_routes(@cache) }
   claim every packet: PacketId {
     every target: RadioId {
       if (old self).holds(packet, target) { @holds(packet, target) or out.launches(packet, target) }
@@ -408,6 +429,8 @@ fn Radio.finish_searches(edit self, edit out: Output) {
         if (old self).holds(packet, to) { @holds(packet, to) or out.launches(packet, to) }
       }
     }
+
+    invariant if (old out).launches_by_best_routes(@cache) { out.launches_by_best_routes(@cache) }
 
     route = @route_to(target) else continue
     search = @searches.swap_remove(target) else panic("a search is only finished once")
@@ -561,6 +584,7 @@ fn Output.launch(edit self, packet: PacketId, route: Route) {
 fn Output.launch_all(edit self, packets: [PacketId], route: Route) {
   claim every packet in packets { @launches(packet, route.last()) }
   claim (old @envelopes).is_prefix_of(@envelopes)
+  claim every envelope in @envelopes { (old @envelopes).has(envelope) or envelope.route == route }
   claim every packet: PacketId {
     @notes.has(:packet(packet, :delivered)) == (old @notes).has(:packet(packet, :delivered))
   }
