@@ -17,6 +17,9 @@
    reached its destination by hops that worked.
 6. If nothing moves or crashes, a packet is delivered whenever a chain of radios leads to its
    destination.
+7. A radio remembers every route that it hears, until a broken link cuts it or the radio crashes.
+8. A relay whose hop fails a packet sends an error toward the sender, and salvages the packet
+   whenever it remembers a usable substitute.
 
 ## Other rules
 - A request's radius stops doubling at one less than the number of radios, which no route can

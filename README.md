@@ -53,24 +53,53 @@ and reaches every running radio in range, with no noise or collisions. NOTES.md 
 
 ## What's proved, and what's tested
 
-Proved of one radio, whatever it hears and in whatever order:
-- No route, carried or remembered, names a radio twice. When a relay salvages a packet, the new
-  route has the same destination, and still begins with the radios that the packet has passed.
-- Right after a radio learns of a broken link, from its own failed hop, an error or a request's
-  warning, none of its routes crosses that link in either direction. Cutting a link keeps every
-  part of a route that comes before it, and every route that doesn't cross it.
-- A radio forwards a request at most once between crashes. It does forward or answer a new request
-  that hasn't passed through it and has hops left.
+Proved of one radio, whatever it hears and in whatever order. Most of the claims are on
+`Radio.handle`.
+- **No loops.** No route, carried or remembered, names a radio twice.
+- **Breaks.** Right after a radio learns of a broken link, from its own failed hop, an error or a
+  request's warning, none of its routes crosses that link in either direction.
+- **Memory.** A radio learns the route of every request, reply, error and packet that it hears, and
+  makes up no others. Until it crashes, it forgets only what crosses a link that it learns is
+  broken, and keeps the part before that link.
+- **Requests.** A radio forwards a request at most once between crashes, with just its name added,
+  and never past its radius. It does forward or answer a new request that hasn't passed through it
+  and has hops left.
+- **Sending.** A packet leaves its sender by a shortest remembered route. A radio never goes on
+  searching for one that it has a route to, however it learned that, and the waiting packets leave.
+- **Salvage.** A relay whose hop fails salvages the packet whenever it remembers a way on that avoids
+  the broken link and the radios that the packet has passed, and takes a shortest one. The new route
+  has the same destination, and still begins with those radios. Salvaged or not, the relay sends an
+  error back the way that the packet came.
+- **Warnings.** The first request of a discovery warns of exactly the links that the sender knows
+  have failed its packets since its last discovery or crash, including its own first hops.
+- **Crashes.** A crash erases a radio's routes, searches, seen requests and pending warnings. Its
+  discoveries never reuse a number.
+- **No silent loss.** A radio keeps each packet that it's given, transmits it, or notes why it's
+  lost. It notes a delivery exactly when a packet reaches it as the end of its route.
 
-Only tested, on examples and on random scenarios that are checked against the trace:
+The proofs stop at the radio: it's handed an event, and answers with transmissions, timers and notes.
+That the network hands it the right events, and carries out its answers, is only tested.
+
+Only tested, on examples and on random scenarios with jumps, walks and crashes:
 - Radios are silent without traffic.
 - Each packet's journey ends once, matches what went over the air, and never revisits a radio.
+- Who hears each transmission, why a hop broke, and that relays' transmissions take 10ms.
+- Across a whole run, what the radios remember after each break and crash, and each route that they
+  choose, agree with a plain model that reads the trace (src/memories.tests).
+- The costs of each radio and each flood. They're compared with the trace only in runs without
+  crashes, since a transmission that's cut off isn't traced.
 - In a network where nothing moves or crashes, a packet arrives exactly if a chain of radios leads
   to its destination.
-- The shortest remembered route is the one that's chosen.
-- Reading the scenario, the simulated network, the costs and the report.
 
-Indexes and arithmetic that aren't proved safe are checked at run time.
+Only tested, on examples:
+- How a search widens, waits and gives up, and that its later requests repeat its warnings.
+- What a reply carries, and that the target answers every copy of a request.
+- Of equally short routes, the newest is chosen.
+- Reading the scenario, the report's words and the exit codes.
+
+Checked at run time: that an envelope's hop is on its route, that a radio isn't handed a packet for
+itself, and any index or arithmetic that isn't proved safe. The proofs are about calls that return,
+so they don't rule out a panic there. That a run ends at all is only tested.
 
 Radios never forget a route that isn't cut, so a large, busy run slows down. With every radio
 walking, 50 radios and 6,000 packets took about half a second, and 1,000 radios and 1,200 packets
