@@ -58,6 +58,26 @@ test "a relay salvages a packet when the next radio has walked off" {
   ]
 }
 
+// An error takes 50ms to come back, and a hears b relay each packet 20ms after it leaves. At these
+// rates, that's after the error about the packet before, and before the next is due.
+test "a steady stream finds the new way, though its packets on the air still name the old one" {
+  period = each(10ms, 20ms, 40ms, 50ms)
+  record = play(
+    chain + """
+      radio e 900 900
+      at 0s send a d
+      at 1s move d 400 0
+      at 1s move e 300 0
+      at 2s send a d every {period} until 3s
+      """
+  )
+
+  // Only those that left before the first error came back are lost.
+  for journey in record.journeys[1..] {
+    expect journey.entries.any(entry => entry.step is :delivered) == (journey.start > 2050ms)
+  }
+}
+
 test "a retry finds a radio that comes into range" {
   record = play("radio a 0 0\nradio b 500 0\nat 0s send a b\nat 0s move b 0 0 over 5s")
   expect record.journeys[0].steps().last() == (7120ms, 1, :delivered)
