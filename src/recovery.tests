@@ -1,0 +1,68 @@
+// Random networks that change and then stay still. Stale routes may cost a stream its first
+// packets, but whatever its rate, and whatever other streams are overheard, it has to recover.
+import random
+import ./network
+import ./scenario
+
+const radio_count = 16
+
+data Place { x: Int, y: Int, is_running: Bool = true }
+
+// The field is long and narrow, so that routes are long and a break is far from most who use it.
+fn random_place(edit rng: random.Rng) -> Place { Place { x: rng.below(480), y: rng.below(120) } }
+
+fn Place.reaches(self, other: Place) -> Bool {
+  (dx, dy) = (other.x - @x, other.y - @y)
+  @is_running and other.is_running and dx * dx + dy * dy <= 100 * 100
+}
+
+fn reachable_from(start: Int, places: [Place]) -> List<Int> {
+  var reached: List<Int> = [start]
+  for _ in places {
+    for id, place in places {
+      if reached.any(near => places[near].reaches(place)) { reached.push_unique(id) }
+    }
+  }
+
+  reached
+}
+
+test "once the network is still, steady streams get through wherever a chain leads" (seed: u32) {
+  var rng = random.new(seed), text = "", places = List<Place>()
+  for id in 0..radio_count {
+    place = random_place(edit rng)
+    text.add("radio r{id} {place.x} {place.y}\n")
+    places.push(place)
+  }
+
+  // Each sender finds a route first, and its stream begins after the changes.
+  for _ in 0..1 + rng.below(6) {
+    from = rng.below(radio_count)
+    send = "send r{from} r{(from + 1 + rng.below(radio_count - 1)) % radio_count}"
+    text.add("at 0s {send}\n")
+    text.add("at {20_000 + rng.below(100)}ms {send} every {10 + 5 * rng.below(13)}ms until 25s\n")
+  }
+
+  for _ in 0..5 {
+    id = rng.below(radio_count)
+    if rng.chance(0.2) {
+      places[id].is_running = false
+      text.add("at 15s crash r{id}\n")
+    } else {
+      place = random_place(edit rng)
+      places[id] = Place { ..place, is_running: places[id].is_running }
+      text.add("at 15s move r{id} {place.x} {place.y}\n")
+    }
+  }
+
+  // 4s is time for dozens of errors and discoveries.
+  reachable = List.filled_by(radio_count, id => reachable_from(id, places))
+  for journey in network.run(scenario.parse(text)).journeys {
+    if journey.start < 24s { continue }
+    is_reachable = reachable[journey.from].has(journey.to)
+    expect journey.entries.any(entry => entry.step is :delivered) == is_reachable
+    if is_reachable {
+      expect not journey.entries.any(entry => entry.step is :hop_broke(_, _))
+    }
+  }
+}
