@@ -5,8 +5,9 @@
   whole way from its sender, so a substitute has to avoid those radios, even if the packet is then
   dropped.
 - **Is each wider flood a new request?** We say yes. Otherwise no relay could pass it on.
-- **How long does a radio believe that a link is broken?** Links can come back, so it cuts its routes
-  and bears no grudge. A packet that still names the link can teach it again.
+- **How long does a radio believe that a link is broken?** Links can come back, so we say until it
+  hears a message that has crossed the link or a reply that offers it, or crashes. A packet that has
+  yet to cross the link doesn't count. A reply from a relay's stale memory does, and may cost packets.
 
 ## What must always hold
 1. No packet's route names a radio twice, even after salvage.
@@ -18,8 +19,11 @@
 6. If nothing moves or crashes, a packet is delivered whenever a chain of radios leads to its
    destination.
 7. A radio remembers every route that it hears, until a broken link cuts it or the radio crashes.
+   But a packet teaches it no way across a link that's still ahead, and that it believes is broken.
 8. A relay whose hop fails a packet sends an error toward the sender, and salvages the packet
    whenever it remembers a usable substitute.
+9. Once nothing moves or crashes any more, a steady stream of packets stops using broken routes, and
+   gets through whenever a chain of radios leads to its destination.
 
 ## Other rules
 - A request's radius stops doubling at one less than the number of radios, which no route can

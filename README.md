@@ -44,7 +44,7 @@ be in any order. A scenario always gives the same result.
 - **Discover.** A sender with no route floods a request 1 hop, then 2, 4, 8 and so on. Each relay
   adds its name. The target replies, and so does a relay that knows the rest of the way.
 - **Overhear.** Whoever hears a request, a reply, an error or a packet learns its route, in both
-  directions from the speaker.
+  directions from the speaker. A packet's remaining hops are only believed up to a known break.
 - **Salvage.** A relay whose hop fails cuts its routes at that link, tells the sender, and sends the
   packet on by another route that it remembers. If it has none, the packet is dropped.
 
@@ -57,10 +57,12 @@ Proved of one radio, whatever it hears and in whatever order. Most of the claims
 `Radio.handle`.
 - **No loops.** No route, carried or remembered, names a radio twice.
 - **Breaks.** Right after a radio learns of a broken link, from its own failed hop, an error or a
-  request's warning, none of its routes crosses that link in either direction.
+  request's warning, none of its routes crosses that link in either direction. It distrusts the link
+  until it crashes or hears of a way across, and a packet that has yet to cross it doesn't count.
 - **Memory.** A radio learns the route of every request, reply, error and packet that it hears, and
-  makes up no others. Until it crashes, it forgets only what crosses a link that it learns is
-  broken, and keeps the part before that link.
+  makes up no others. It leaves out only what crosses a distrusted link ahead of a packet. Until it
+  crashes, it forgets only what crosses a link that it learns is broken, and keeps the part before
+  that link.
 - **Requests.** A radio forwards a request at most once between crashes, with just its name added,
   and never past its radius. It does forward or answer a new request that hasn't passed through it
   and has hops left.
@@ -90,6 +92,7 @@ Only tested, on examples and on random scenarios with jumps, walks and crashes:
   crashes, since a transmission that's cut off isn't traced.
 - In a network where nothing moves or crashes, a packet arrives exactly if a chain of radios leads
   to its destination.
+- In a network that has stopped changing, steady streams recover from their stale routes.
 
 Only tested, on examples:
 - How a search widens, waits and gives up, and that its later requests repeat its warnings.

@@ -1,16 +1,18 @@
-// The routes that one radio remembers.
+// The routes that one radio remembers, and the links that it takes to be broken.
 import ./route { Link, RadioId, Route, crosses }
+
+type Belief = works | broken
 
 pub type Cache {
   // Each route stands for its beginnings too, so one that begins another isn't kept. The oldest
   // comes first.
   pub readonly routes: List<Route>,
-  // Every link that a route may cross. A radio hears of each break many times, mostly of links
-  // that it doesn't use, and this spares it a search of its routes.
-  links: Set<(RadioId, RadioId)>,
+  // The last that it learned of each link. A radio hears of each break many times, mostly of links
+  // that it doesn't use, and this also spares it a search of its routes.
+  links: Map<(RadioId, RadioId), Belief>,
 }
   claim every route in @routes {
-    every hop in 0..route.hops() { @links.has(route.link(hop).key()) }
+    every hop in 0..route.hops() { @links.get(route.link(hop).key()) == :works }
   }
 
 pub spec fn Cache.avoids(self, link: Link) -> Bool {
@@ -28,7 +30,10 @@ pub spec fn Cache.prefers(self, route: Route) -> Bool {
   }
 }
 
-pub fn Cache.new() -> Cache { Cache { routes: [], links: Set() } }
+pub fn Cache.new() -> Cache { Cache { routes: [], links: Map() } }
+
+// Whether the link has been cut, and no route across it has been learned since.
+pub fn Cache.distrusts(self, link: Link) -> Bool { @links.get(link.key()) == :broken }
 
 pub fn Cache.learn(edit self, route: Route) {
   claim every way: List<RadioId> {
@@ -36,10 +41,22 @@ pub fn Cache.learn(edit self, route: Route) {
   }
 
   claim every known in @routes { known == route or (old @routes).has(known) }
+  claim every link: Link {
+    @distrusts(link) == ((old self).distrusts(link) and not crosses(route.radios, link))
+  }
 
   if route.hops() == 0 or @routes.any(known => known.starts_with(route)) { return }
   @routes.retain(known => not route.starts_with(known))
-  for hop in 0..route.hops() { @links.add(route.link(hop).key()) }
+  for hop in 0..route.hops() {
+    invariant every done in 0..hop { @links.get(route.link(done).key()) == :works }
+    invariant every key: (RadioId, RadioId) {
+      @links.get(key) == (old @links).get(key)
+        or (@links.get(key) == :works and any done in 0..hop { route.link(done).key() == key })
+    }
+
+    @links[route.link(hop).key()] = :works
+  }
+
   @routes.push(route)
 }
 
@@ -55,10 +72,18 @@ pub fn Cache.cut(edit self, link: Link) {
     @knows(way) == ((old self).knows(way) and not crosses(way, link))
   }
 
-  if not @links.has(link.key()) { return }
+  claim every other: Link {
+    @distrusts(other) == ((old self).distrusts(other) or link.joins(other.from, other.to))
+  }
+
+  if @links.get(link.key()) != :works {
+    @links[link.key()] = :broken
+    return
+  }
+
   stumps = @routes.filter_map(known => known.up_to(try known.find_link(link)))
   @routes.retain(known => known.find_link(link) is none)
-  @links.swap_remove(link.key())
+  @links[link.key()] = :broken
 
   for done, stump in stumps {
     invariant every way: List<RadioId> {

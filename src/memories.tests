@@ -11,7 +11,12 @@ import ./whole_runs { random_scenario }
 // The radios from the one that remembers it to some other. Every beginning is spelled out.
 type Way = List<RadioId>
 
-data Mind { ways: Set<Way> = Set(), waiting: List<PacketId> = [] }
+// `broken` has each link in both directions, until the radio knows a way across it again.
+data Mind {
+  ways: Set<Way> = Set(),
+  broken: Set<(RadioId, RadioId)> = Set(),
+  waiting: List<PacketId> = [],
+}
 
 // Follows a route from the speaker to each of its ends. If that leads to the listener itself, the
 // way starts again from there.
@@ -22,7 +27,13 @@ fn Mind.overhear(edit self, listener: RadioId, speaker: RadioId, route: [RadioId
     while route.get(position) is some(next) {
       if next == listener { way.clear() }
       way.push(next)
-      if way.size > 1 { @ways.add(way) }
+      if way.size > 1 {
+        @ways.add(way)
+        previous = way[way.size - 2]
+        @broken.swap_remove((previous, next))
+        @broken.swap_remove((next, previous))
+      }
+
       position += step
     }
   }
@@ -31,6 +42,20 @@ fn Mind.overhear(edit self, listener: RadioId, speaker: RadioId, route: [RadioId
 fn Mind.cut(edit self, link: Link) {
   ends = [link.from, link.to]
   @ways.retain(way => not (any i in 1..way.size { ends.has(way[i - 1]) and ends.has(way[i]) }))
+  @broken.extend([(link.from, link.to), (link.to, link.from)])
+}
+
+// The broken links that a packet names, beyond the last radio that this one knows it has reached.
+fn Mind.doubts(self, listener: RadioId, sent: Transmission) -> List<Link> {
+  :envelope(Envelope { route, hop, body: :packet(_) }) = sent.message else return []
+  var doubts = List<Link>()
+  for i in hop + 1..route.radios.size {
+    (from, to) = (route.radios[i - 1], route.radios[i])
+    is_just_heard = from == sent.speaker and to == listener
+    if @broken.has((from, to)) and not is_just_heard { doubts.push(Link { from, to }) }
+  }
+
+  doubts
 }
 
 // The shortest routes to the target, for a packet that has passed these radios before this one.
@@ -120,8 +145,9 @@ fn Model.carry(edit self, sent: Transmission) {
   }
 
   for listener in sent.listeners {
+    doubts = @minds[listener].doubts(listener, sent)
     @minds[listener].overhear(listener, sent.speaker, route.radios)
-    for link in warnings(sent) { @minds[listener].cut(link) }
+    for link in warnings(sent) + doubts { @minds[listener].cut(link) }
     @release(listener, sent.time)
   }
 

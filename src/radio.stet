@@ -92,6 +92,26 @@ spec fn is_reported_broken(way: [RadioId], event: Event) -> Bool {
   }
 }
 
+// Whether the link is one of the envelope's remaining hops, for all that the listener can tell.
+spec fn has_yet_to_cross(envelope: Envelope, link: Link, listener: RadioId) -> Bool {
+  (any hop in envelope.hop..envelope.route.hops() {
+    link == envelope.route.link(hop) and not (hop == envelope.hop and link.to == listener)
+  })
+}
+
+spec fn lies_ahead(event: Event, link: Link, listener: RadioId) -> Bool {
+  event is :heard(:envelope(heard))
+    and heard.body is :packet(_)
+    and has_yet_to_cross(heard, link, listener)
+}
+
+// Whether the way crosses a distrusted link that lies ahead of a packet.
+spec fn Radio.doubts(self, way: [RadioId], event: Event) -> Bool {
+  (any link: Link {
+    @cache.distrusts(link) and lies_ahead(event, link, @id) and crosses(way, link)
+  })
+}
+
 // Every message teaches a route: a request's path, what a reply found, or else its own.
 spec fn teaches(event: Event, way: [RadioId], listener: RadioId) -> Bool {
   way.size > 1 and match event {
@@ -157,13 +177,37 @@ pub fn Radio.handle(edit self, event: Event) -> Output {
     if reports_break(event, link) { @cache.avoids(link) }
   }
 
-  // It remembers what it knew and what it has just heard, but for ways that cross such a link. It
-  // forgets nothing else, and makes nothing up.
+  // It goes on distrusting that link, however many packets are still on their way to it.
+  claim every link: Link {
+    if reports_break(event, link)
+        or ((old @cache).distrusts(link) and lies_ahead(event, link, @id)) {
+      @cache.distrusts(link) and @cache.avoids(link)
+    }
+  }
+
+  // It only distrusts a link that it has learned is broken, since its last crash.
+  claim every link: Link {
+    if @cache.distrusts(link) {
+      event is not :crashed
+        and ((old @cache).distrusts(link) or is_reported_broken([link.from, link.to], event))
+    }
+  }
+
+  // It only relents when it hears of a way across the link.
+  claim every link: Link {
+    if (old @cache).distrusts(link) and not @cache.distrusts(link) and event is not :crashed {
+      any way: List<RadioId> { teaches(event, way, @id) and crosses(way, link) }
+    }
+  }
+
+  // It remembers what it knew and what it has just heard, but for ways across a reported break, or
+  // a distrusted link ahead of a packet. It forgets nothing else, and makes nothing up.
   claim if event is not :crashed {
     every way: List<RadioId> {
       @cache.knows(way)
         == (((old @cache).knows(way) or teaches(event, way, @id))
-          and not is_reported_broken(way, event))
+          and not is_reported_broken(way, event)
+          and not (old self).doubts(way, event))
     }
   }
 
@@ -343,13 +387,29 @@ fn Radio.route_to(self, target: RadioId) -> Route? {
   @cache.complete(Route.at(@id), target)
 }
 
-fn Radio.learn(edit self, route: Route, speaker: RadioId) {
+// Learns what a speaker's route teaches, and then cuts every route at each of the breaks.
+fn Radio.learn(edit self, route: Route, speaker: RadioId, breaks: [Link]) {
   claim every way: List<RadioId> {
     @cache.knows(way)
-      == ((old @cache).knows(way) or (way.size > 1 and route.teaches(way, speaker, @id)))
+      == (((old @cache).knows(way) or (way.size > 1 and route.teaches(way, speaker, @id)))
+        and not any link in breaks { crosses(way, link) })
+  }
+
+  claim every link in breaks { @cache.distrusts(link) }
+  claim every link: Link {
+    if @cache.distrusts(link) {
+      (old @cache).distrusts(link) or any cut in breaks { cut.joins(link.from, link.to) }
+    }
+  }
+
+  claim every link: Link {
+    if (old @cache).distrusts(link) and not @cache.distrusts(link) {
+      any way: List<RadioId> { route.teaches(way, speaker, @id) and crosses(way, link) }
+    }
   }
 
   for fragment in route.fragments(speaker, listener: @id) { @cache.learn(fragment) }
+  for link in breaks { @cache.cut(link) }
 }
 
 fn Radio.send(edit self, packet: PacketId, target: RadioId, edit out: Output) {
@@ -447,8 +507,7 @@ fn Radio.hear_request(edit self, request: Request, edit out: Output) {
         and not any link in request.broken { crosses(way, link) })
   }
 
-  @learn(request.path, speaker: request.path.last())
-  for link in request.broken { @cache.cut(link) }
+  @learn(request.path, request.path.last(), request.broken)
   path = request.path.extended(@id) else return
 
   // The target answers every copy, so that the sender and the relays have spare routes.
@@ -466,6 +525,33 @@ fn Radio.hear_request(edit self, request: Request, edit out: Output) {
   }
 }
 
+// The links that it takes to be broken, whatever the envelope's route says. A packet may have left
+// before its sender heard of a break, so it's no evidence for the hops that it has yet to make.
+fn Radio.breaks_in(self, envelope: Envelope) -> List<Link> {
+  claim match envelope.body {
+    :error(broken, _) => result == [broken]
+    :reply(_, _) => result.is_empty()
+    :packet(_) => every link: Link {
+      result.has(link) == (@cache.distrusts(link) and has_yet_to_cross(envelope, link, @id))
+    }
+  }
+
+  match envelope.body {
+    :error(broken, _) => [broken]
+    :reply(_, _) => []
+    :packet(_) => {
+      hops_made = if envelope.addressee() == @id { envelope.hop + 1 } else { envelope.hop }
+      var breaks = List<Link>()
+      for hop in hops_made..envelope.route.hops() {
+        link = envelope.route.link(hop)
+        if @cache.distrusts(link) { breaks.push(link) }
+      }
+
+      breaks
+    }
+  }
+}
+
 fn Radio.hear_envelope(edit self, envelope: Envelope, edit out: Output) {
   // A reply retraces the start of the route that it carries, so that one says it all.
   lesson = match envelope.body {
@@ -473,8 +559,7 @@ fn Radio.hear_envelope(edit self, envelope: Envelope, edit out: Output) {
     :reply(_, found) => found
   }
 
-  @learn(lesson, envelope.speaker())
-  if envelope.body is :error(broken, _) { @cache.cut(broken) }
+  @learn(lesson, envelope.speaker(), @breaks_in(envelope))
   if envelope.addressee() != @id { return }
 
   has_arrived = envelope.route.last() == @id

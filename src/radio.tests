@@ -111,6 +111,45 @@ test "whoever hears an error cuts their routes, even in passing" {
   expect radio.route_to(9) is none and radio.route_to(3) is none and radio.route_to(2) is not none
 }
 
+// It has heard that 2 > 3 is broken, though it had no route across that.
+fn warned_radio(id: RadioId) -> Radio {
+  var radio = Radio(id, widest_radius: 8)
+  _ = radio.gets(envelope_on([7, 8], 0, :error(broken, 6)))
+  radio
+}
+
+test "a packet that has yet to cross a broken link only teaches the way as far as that" {
+  // Its sender, the relay that it reaches, and a bystander.
+  var radio = warned_radio(each(0, 2, 5))
+  for _ in 0..2 { _ = radio.gets(envelope_on([0, 1, 2, 3, 9], 1)) }
+  expect radio.route_to(3) is none and radio.route_to(9) is none
+  expect radio.route_to(1) is not none and radio.route_to(2) is not none
+}
+
+test "only its addressee knows that a packet is getting across a broken link" {
+  var addressee = warned_radio(3), bystander = warned_radio(5)
+  packet = envelope_on([0, 1, 2, 3, 9], 2)
+  _ = addressee.gets(packet)
+  _ = bystander.gets(packet)
+  expect addressee.route_to(0) == route_of([3, 2, 1, 0]) and addressee.route_to(9) is not none
+  expect bystander.route_to(0) == route_of([5, 2, 1, 0]) and bystander.route_to(3) is none
+}
+
+test "a link is believed again once a message has crossed it, a reply offers it, or after a crash" {
+  var radio = warned_radio(5)
+  _ = radio.handle(
+    each(
+      Event.heard(:request(request_by([0, 3, 2]))),
+      Event.heard(:envelope(envelope_on([2, 3, 4], 1))),
+      Event.heard(:envelope(envelope_on([1, 0], 0, :reply(first_request, route_of([0, 1, 2, 3]))))),
+      Event.crashed,
+    )
+  )
+
+  _ = radio.gets(envelope_on([1, 2, 3, 9], 0))
+  expect radio.route_to(9) == route_of([5, 1, 2, 3, 9])
+}
+
 test "a sender whose first hop fails tries its other route, and then a discovery" {
   var radio = Radio(0, widest_radius: 8)
   for relay in [1, 2] { _ = radio.gets(envelope_on([relay, 9], 0)) }
