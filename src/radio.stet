@@ -290,6 +290,9 @@ pub fn Radio.handle(edit self, event: Event) -> Output {
     }
   }
 
+  // Nothing that it hears makes it begin a discovery, so the claims below cover every discovery.
+  claim if event is :heard(:envelope(_)) { result.requests.is_empty() }
+
   // Its next discovery warns of just the links that have failed its packets since the last one.
   claim if event is not :crashed {
     every link: Link {
