@@ -86,6 +86,7 @@ pub fn Cache.cut(edit self, link: Link) {
   @links[link.key()] = :broken
 
   for done, stump in stumps {
+    // Each way that has to survive is either known, or begins a stump that's still to be learned.
     invariant every way: List<RadioId> {
       if (old self).knows(way) and not crosses(way, link) {
         @knows(way) or any later in done..stumps.size { way.is_prefix_of(stumps[later].radios) }
