@@ -8,6 +8,9 @@
 - **How long does a radio believe that a link is broken?** Links can come back, so we say until it
   hears a message that has crossed the link or a reply that offers it, or crashes. A packet that has
   yet to cross the link doesn't count. A reply from a relay's stale memory does, and may cost packets.
+- **Should a scenario have a limit on its packets?** The spec gives none, so there's none, and one
+  mistyped `every … until …` can use up all memory. A limit would refuse that line with a message,
+  but would also refuse long runs that work today.
 
 ## What must always hold
 1. No packet's route names a radio twice, even after salvage.

@@ -26,6 +26,12 @@ at 1000000000s send ann bob
 END
 grep -qx 'Delivered 1 of 1 packet.' out
 
+# A reader that stops early.
+echo 'at 1s send ann bob every 1ms until 20s' | cat pair.txt - > long.txt
+{ "$PROGRAM" long.txt 2> err || echo $? > code; } | head -n 1 > out
+test "$(cat code)" = 141
+test ! -s err
+
 # Output that can't be written. Not every system has this device.
 if [ -w /dev/full ]; then
   code=0
