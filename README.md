@@ -108,7 +108,7 @@ so they don't rule out a panic there. That a run ends at all is only tested.
 Radios never forget a route that isn't cut, so a large, busy run slows down. With every radio
 walking, 50 radios and 6,000 packets took about half a second, and 1,000 radios and 1,200 packets
 took 20 seconds and 160 MB. Crowds are slow too: searching for an unreachable radio among 400 that
-all hear each other took 7 seconds, and among 800, over a minute.
+all hear each other took 4 seconds, and among 800, a minute.
 
 The whole history is kept in memory, at over 500 bytes a packet, and a series can be of any length.
 So a line such as `at 0s send ann dan every 1ms until 1000000s` exhausts memory.
