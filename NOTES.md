@@ -1,13 +1,6 @@
 # Notes
 
 ## Open questions about the spec
-- **May a salvaged packet go back through a radio that it has passed?** We say no. Its route is the
-  whole way from its sender, so a substitute has to avoid those radios, even if the packet is then
-  dropped.
-- **Is each wider flood a new request?** We say yes. Otherwise no relay could pass it on.
-- **How long does a radio believe that a link is broken?** Links can come back, so we say until it
-  hears a message that has crossed the link or a reply that offers it, or crashes. A packet that has
-  yet to cross the link doesn't count. A reply from a relay's stale memory does, and may cost packets.
 - **Should a scenario have a limit on its packets?** The spec gives none, so there's none, and one
   mistyped `every … until …` can use up all memory. A limit would refuse that line with a message,
   but would also refuse long runs that work today.
@@ -27,11 +20,14 @@
    whenever it remembers a usable substitute.
 9. Once nothing moves or crashes any more, a steady stream of packets stops using broken routes, and
    gets through whenever a chain of radios leads to its destination.
+10. Each transmission of a reply is charged to the flood that it answers, also when a relay answers
+    from memory.
 
 ## Other rules
 - A request's radius stops doubling at one less than the number of radios, which no route can
   exceed. The sender tries that radius three more times, after pauses of 1s, 2s and 4s, and then
   drops the waiting packets. Any that came after the last request get a new discovery.
+- Each wider flood is a new request, so a relay that forwarded the last one forwards it too.
 - Each request waits for its round trip and one more hop. Any route to the target ends the search,
   even an overheard one.
 - The target answers every copy of a request. A relay answers only the first, and then doesn't
@@ -40,6 +36,10 @@
   a route is found. Transmissions that fail, or that a crash cuts off, count too.
 - A radio uses its shortest route, and of equal ones the newest. Routes don't expire.
 - Links work both ways, so a break cuts routes in both directions, for everyone who hears of it.
+- A radio distrusts a broken link until it hears a message that has crossed the link or a reply that
+  offers it, or crashes. A packet that has yet to cross the link doesn't count. A reply from a
+  relay's memory does, since links come back.
+- A salvaged packet never goes back through a radio that it has passed, even if it's then dropped.
 - A sender whose first hop fails keeps the packet, and tries another route or a discovery. It doesn't
   send again a packet that a relay dropped.
 - A sender's next discovery warns of the links that have failed its packets since the last one.
