@@ -55,6 +55,23 @@ test "a time needs a unit, and has to be whole milliseconds within the limit" {
   expect problem_in("at {time} send ann bob") == :bad_time(time)
 }
 
+// Lines are counted from the two that declare the radios.
+fn complaint_about(lines: Str) -> Text? {
+  _ = cues_in(lines) catch invalid {
+    return "line {invalid.line_number}: {invalid.problem.message()}"
+  }
+
+  none
+}
+
+const over_the_limit = "a scenario can have at most 1,000,000 packets"
+
+test "a series of more than a million packets is refused" {
+  for end in ["1000s", "86400s", "1000000000s"] {
+    expect complaint_about("at 0s send ann bob every 1ms until {end}") == "line 3: {over_the_limit}"
+  }
+}
+
 test "a damaged scenario is read or refused, without a panic" (position: u16, new_byte: u8?) {
   text = two_radios + """
     range 90
