@@ -14,6 +14,8 @@ pub type Action =
 // Something that the user makes happen, and how long after the start.
 pub data Cue { time: Duration, action: Action }
 
+spec fn packets_in(cues: [Cue]) -> Int { cues.count(cue => cue.action is :send(_, _)) }
+
 pub data Scenario {
   range: Range,
   stations: List<Station>,  // by RadioId
@@ -69,6 +71,8 @@ type Draft {
 }
 
 pub fn parse(text: Str) -> Scenario {
+  claim if succeeds { packets_in(result.cues) <= 1_000_000 }
+
   var draft = Draft {}
   for index, line in text.lines() {
     (content, _) = line.cut('#')
