@@ -1,9 +1,7 @@
 # Notes
 
 ## Open questions about the spec
-- **Should a scenario have a limit on its packets?** The spec gives none, so there's none, and one
-  mistyped `every … until …` can use up all memory. A limit would refuse that line with a message,
-  but would also refuse long runs that work today.
+None.
 
 ## What must always hold
 1. No packet's route names a radio twice, even after salvage.
@@ -22,6 +20,9 @@
    gets through whenever a chain of radios leads to its destination.
 10. Each transmission of a reply is charged to the flood that it answers, also when a relay answers
     from memory.
+11. A scenario with more than 1,000,000 packets is refused before anything is simulated, at the first
+    line that takes the total over. A series is refused without laying out its packets. The limit
+    changes nothing for a scenario that's within it.
 
 ## Other rules
 - A request's radius stops doubling at one less than the number of radios, which no route can
@@ -52,5 +53,6 @@
   for old ones. It goes on moving while it's down, and a packet that it's given then is lost.
 - Restarting a running radio crashes it first. Crashing one that's down does nothing.
 - Names are ASCII letters, digits, `-` and `_`. A radio can't send to itself.
+- Only a scenario's first mistake is reported. On one line, any other comes before too many packets.
 - So that arithmetic stays exact, coordinates are within a billion meters of 0, the range is at most
   3 billion meters, and times are at most a billion seconds.

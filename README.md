@@ -40,6 +40,12 @@ A closed pipe, as after `| head`, ends it quietly with 141.
 Distances are whole meters, and times whole milliseconds. `#` begins a comment. The `at` lines can
 be in any order. A scenario always gives the same result.
 
+A scenario can have at most 1,000,000 packets. All of its `send` lines are added up in the order
+they're written, even where the sender would be down. The first that takes the total over is a
+mistake, and nothing is simulated:
+
+    routes: line 3: a scenario can have at most 1,000,000 packets
+
 ## What the radios do
 
 - **Discover.** A sender with no route floods a request 1 hop, then 2, 4, 8 and so on. Each relay
@@ -110,5 +116,5 @@ walking, 50 radios and 6,000 packets took about half a second, and 1,000 radios 
 took 20 seconds and 160 MB. Crowds are slow too: searching for an unreachable radio among 400 that
 all hear each other took 4 seconds, and among 800, a minute.
 
-The whole history is kept in memory, at over 500 bytes a packet, and a series can be of any length.
-So a line such as `at 0s send ann dan every 1ms until 1000000s` exhausts memory.
+The whole history is kept in memory. A million packets over one hop took 540 MB, and longer routes
+take more.

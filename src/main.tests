@@ -46,6 +46,14 @@ test "a bad scenario exits with 1, and a file that can't be read with 2" with sc
   })
 }
 
+test "too many packets exit with 1, and print only the line at fault" with scenarios {
+  stderr = "routes: line 5: a scenario can have at most 1,000,000 packets\n"
+  with_tool(() => {
+    expect run_command("--trace", input: chain + "at 0s send ann bob every 1ms until 86400s")
+      == CommandResult { exit_code: 1, stderr }
+  })
+}
+
 test "shows the air and a radio's routes, before and after a break" with scenarios {
   input = chain + "at 2s show ann\nat 2s crash cat\nat 2s send ann cat\nat 3s show ann"
   trace = """

@@ -34,6 +34,7 @@ pub type Problem =
   | bad_time(Text)
   | bad_repetition
   | sent_to_itself
+  | too_many_packets
 
 pub data InvalidLine { line_number: Int, problem: Problem }
 
@@ -52,10 +53,12 @@ pub fn Problem.message(self) -> Text {
     :bad_time(word) => "`{word}` isn't a time such as 250ms or 1.5s, from 0 to a billion seconds"
     :bad_repetition => "`every` needs a time above 0, and `until` one that isn't before the start"
     :sent_to_itself => "a radio can't send to itself"
+    :too_many_packets => "a scenario can have at most {max_packets.with_commas()} packets"
   }
 }
 
 const default_range = 100
+const max_packets = 1_000_000
 const name_bytes = ascii_set_where(c => c is 'a'..='z' | 'A'..='Z' | '0'..='9' | '-' | '_')
 
 // About 32 years, which keeps the simulation's sums far from where a Duration would be clamped.
@@ -68,7 +71,9 @@ type Draft {
   stations: List<Station> = [],
   ids: Map<Text, RadioId> = Map(),
   cues: List<Cue> = [],
+  packets: Size = 0,
 }
+  claim @packets == packets_in(@cues) and @packets <= max_packets
 
 pub fn parse(text: Str) -> Scenario {
   claim if succeeds { packets_in(result.cues) <= 1_000_000 }
@@ -110,15 +115,32 @@ fn Draft.add_cues(edit self, time: Duration, words: [Str]) {
   if words is ["send", from, to, "every", period, "until", end] {
     @repeat(@parse_action(["send", from, to]), time, parse_time(period), parse_time(end))
   } else {
-    @cues.push(Cue { time, action: @parse_action(words) })
+    @schedule(@parse_action(words), time)
   }
 }
 
 fn Draft.repeat(edit self, action: Action, start: Duration, period: Duration, end: Duration) {
   if period <= 0s or end < start { fail Problem.bad_repetition }
-  for count in 0..=(end - start) / period {
-    @cues.push(Cue { time: start + period * count, action })
+  @schedule(action, start, period, count: (end - start) / period + 1)
+}
+
+// Packets are counted before any is laid out, so refusing a huge series costs nothing.
+fn Draft.schedule(
+  edit self,
+  action: Action,
+  start: Duration,
+  period: Duration = 0s,
+  count: Size = 1,
+) {
+  claim fails == (action is :send(_, _) and packets_in(old @cues) + count > 1_000_000)
+  claim @cues.size == (old @cues).size + if succeeds { count } else { 0 }
+
+  if action is :send(_, _) {
+    if count > max_packets - @packets { fail Problem.too_many_packets }
+    @packets += count
   }
+
+  for index in 0..count { @cues.push(Cue { time: start + period * index, action }) }
 }
 
 fn Draft.parse_action(self, words: [Str]) -> Action {

@@ -72,6 +72,39 @@ test "a series of more than a million packets is refused" {
   }
 }
 
+const a_million = "at 1ms send ann bob every 1ms until 1000s\n"
+
+test "exactly a million packets are read, and other lines don't count" {
+  others = "at 0s move ann 1 1\nat 0s crash ann\nat 0s restart ann\nat 0s show ann\n"
+  expect cues_in(others + a_million + others + "radio cat 0 0\nrange 5").size == 1_000_008
+}
+
+test "packets add up in the order they're written, even if their sender is down" {
+  lines = """
+    at 2ms send ann bob every 2ms until 1000001ms
+    at 1ms send bob ann every 1ms until 500s
+    at 0s crash ann
+    at 0s send ann bob
+    at 0s send bob ann
+    """
+  expect complaint_about(lines) == "line 6: {over_the_limit}"
+  expect complaint_about("at 2000s send ann bob\n" + a_million) == "line 4: {over_the_limit}"
+}
+
+test "a series may last any time, if its packets are few" {
+  cues = cues_in("at 0s send ann bob every 500000000s until 1000000000s")
+  expect cues.map(cue => cue.time.seconds()) == [0, 500_000_000, 1_000_000_000]
+}
+
+test "another mistake comes before the limit if it's on that line or above it, but not below" {
+  series = "every 1ms until 86400s"
+  expect problem_in("at 0s send ann cat {series}") == :unknown_radio("cat")
+  expect problem_in("at 0s send ann ann {series}") == :sent_to_itself
+  expect problem_in(a_million + "at 0s send ann bob every 0s until 1s") == :bad_repetition
+  expect problem_in("nonsense\nat 0s send ann bob {series}") == :unknown_line
+  expect problem_in("at 0s send ann bob {series}\nnonsense") == :too_many_packets
+}
+
 test "a damaged scenario is read or refused, without a panic" (position: u16, new_byte: u8?) {
   text = two_radios + """
     range 90

@@ -18,3 +18,7 @@ awk 'BEGIN {
 test "$(grep -c '^Packet ' out)" = 1000
 test "$(grep -cE ' (receives it|drops it: .*)$' out)" = 1000
 grep -q ' salvages it, ' out
+
+# The most packets that a scenario may have.
+printf 'radio a 0 0\nradio b 50 0\nat 1ms send a b every 1ms until 1000s\n' | "$PROGRAM" > out
+grep -qx 'Delivered 1,000,000 of 1,000,000 packets.' out
