@@ -115,3 +115,48 @@ test "a radio's routes are listed by name" {
       bob > eve > dan
     """)
 }
+
+test "a reply from a relay's memory is charged to the flood that reached the relay" {
+  // In discovery 2, c answers: it overheard d send to e.
+  text = """
+    radio a 0 0
+    radio b 100 0
+    radio c 200 0
+    radio d 300 0
+    radio e 400 0
+    at 0s send d e
+    at 1s send a e
+    """
+  expect report_of(text) == """
+    Packet 1, d to e: delivered in 30ms, over 1 hop
+       0.000s  d has no route, and waits for discovery 1
+       0.020s  d sends it by d > e
+       0.030s  e receives it
+
+    Packet 2, a to e: delivered in 110ms, over 4 hops
+       1.000s  a has no route, and waits for discovery 2
+       1.070s  a sends it by a > b > c > d > e
+       1.080s  b relays it
+       1.090s  c relays it
+       1.100s  d relays it
+       1.110s  e receives it
+
+    Discovery 1, d for e: found d > e in 20ms, at a cost of 2 transmissions
+       0.000s  radius 1: 1 for the request, 1 for replies
+
+    Discovery 2, a for e: found a > b > c > d > e in 70ms, at a cost of 5 transmissions
+       1.000s  radius 1: 1 for the request, 0 for replies
+       1.030s  radius 2: 2 for the request, 2 for replies
+
+    Transmissions  packets  requests  replies  errors
+      a                  1         2        0       0
+      b                  1         1        1       0
+      c                  1         0        1       0
+      d                  2         1        0       0
+      e                  0         0        1       0
+
+    Delivered 2 of 2 packets.
+    Carrying packets took 5 transmissions, discovery 7, and reporting breaks 0.
+
+    """
+}
