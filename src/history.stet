@@ -63,7 +63,18 @@ pub fn History.add_note(edit self, now: Duration, radio: RadioId, note: Note) {
   }
 }
 
+spec fn History.replies_charged_to(self, flood: RequestId) -> Int {
+  discovery = @discoveries.get(flood.discovery) else return 0
+  discovery.attempts.get(flood.attempt)?.replies else 0
+}
+
 pub fn History.add_transmission(edit self, now: Duration, speaker: RadioId, message: Message) {
+  // A reply is charged once, to the flood that it names. Nothing else is charged as a reply.
+  claim every flood: RequestId {
+    answers_it = message is :envelope(sent) and sent.body is :reply(named, _) and named == flood
+    @replies_charged_to(flood) == (old self).replies_charged_to(flood) + Int(answers_it)
+  }
+
   match message {
     :request(request) => {
       if request.path.hops() == 0 {

@@ -143,6 +143,15 @@ spec fn opening_request(event: Event, out: Output) -> Request? {
   }
 }
 
+// Whether the radio hears that flood's request, or a reply to it.
+spec fn belongs_to(event: Event, flood: RequestId) -> Bool {
+  match event {
+    :heard(:request(request)) => request.id == flood
+    :heard(:envelope(envelope)) => envelope.body is :reply(answered, _) and answered == flood
+    :send(_, _) | :hop_failed(_) | :woke(_) | :crashed => false
+  }
+}
+
 spec fn Radio.holds(self, packet: PacketId, target: RadioId) -> Bool {
   @searches.get(target) is some(search)
     and (search.asked_for.has(packet) or search.latecomers.has(packet))
@@ -167,6 +176,12 @@ spec fn Output.launches(self, packet: PacketId, target: RadioId) -> Bool {
 spec fn Output.launches_by_best_routes(self, cache: Cache) -> Bool {
   every envelope in @envelopes {
     if envelope.body is :packet(_) and envelope.hop == 0 { cache.prefers(envelope.route) }
+  }
+}
+
+spec fn Output.adds_only_packets_to(self, earlier: Output) -> Bool {
+  every envelope in @envelopes {
+    envelope.body is :packet(_) or earlier.envelopes.has(envelope)
   }
 }
 
@@ -243,6 +258,11 @@ pub fn Radio.handle(edit self, event: Event) -> Output {
       and not heard.path.radios.has(@id)
       and heard.path.radios.size < heard.radius {
     result.requests.size == 1 or result.envelopes.any(envelope => envelope.body is :reply(_, _))
+  }
+
+  // A reply names the flood that it answers, whether the radio makes it or passes it on.
+  claim every envelope in result.envelopes {
+    if envelope.body is :reply(flood, _) { belongs_to(event, flood) }
   }
 
   // A packet leaves its sender by a shortest remembered route.
@@ -468,6 +488,7 @@ fn Radio.wake(edit self, timer: Timer, edit out: Output) {
 // Any route ends a search, whether it came in a reply or was overheard.
 fn Radio.finish_searches(edit self, edit out: Output) {
   claim @searches_only_for_strangers()
+  claim out.adds_only_packets_to(old out)
   claim if (old out).launches_by_best_routes(@cache) { out.launches_by_best_routes(@cache) }
   claim every packet: PacketId {
     every target: RadioId {
@@ -673,6 +694,7 @@ fn Output.launch_all(edit self, packets: [PacketId], route: Route) {
   claim every packet in packets { @launches(packet, route.last()) }
   claim (old @envelopes).is_prefix_of(@envelopes)
   claim every envelope in @envelopes { (old @envelopes).has(envelope) or envelope.route == route }
+  claim @adds_only_packets_to(old self)
   claim every packet: PacketId {
     @notes.has(:packet(packet, :delivered)) == (old @notes).has(:packet(packet, :delivered))
   }
