@@ -50,7 +50,19 @@ pub fn History.add_packet(edit self, now: Duration, from: RadioId, to: RadioId) 
   @journeys.size - 1
 }
 
+spec fn History.replies_charged_to(self, flood: RequestId) -> Int {
+  discovery = @discoveries.get(flood.discovery) else return 0
+  discovery.attempts.get(flood.attempt)?.replies else 0
+}
+
 pub fn History.add_note(edit self, now: Duration, radio: RadioId, note: Note) {
+  // A discovery starts with no replies, and no other note changes what it has been charged for
+  // them.
+  claim every flood: RequestId {
+    starts_it = note is :discovery(id, :started(_)) and id == flood.discovery
+    @replies_charged_to(flood) == if starts_it { 0 } else { (old self).replies_charged_to(flood) }
+  }
+
   match note {
     :packet(packet, step) => @journeys[packet].entries.push(Entry { time: now, radio, step })
     :discovery(id, progress) => if progress is :started(target) {
@@ -61,11 +73,6 @@ pub fn History.add_note(edit self, now: Duration, radio: RadioId, note: Note) {
       (discovery.progress, discovery.end) = (progress, now)
     }
   }
-}
-
-spec fn History.replies_charged_to(self, flood: RequestId) -> Int {
-  discovery = @discoveries.get(flood.discovery) else return 0
-  discovery.attempts.get(flood.attempt)?.replies else 0
 }
 
 pub fn History.add_transmission(edit self, now: Duration, speaker: RadioId, message: Message) {
