@@ -73,6 +73,8 @@ Proved of one radio, whatever it hears and in whatever order. Most of the claims
 - **Requests.** A radio forwards a request at most once between crashes, with just its name added,
   and never past its radius. It does forward or answer a new request that hasn't passed through it
   and has hops left.
+- **Replies.** A reply names the flood whose request the radio has just heard, whether it answers as
+  the target or from memory. One that it passes on still names the same flood.
 - **Sending.** A packet leaves its sender by a shortest remembered route. A radio never goes on
   searching for one that it has a route to, however it learned that, and the waiting packets leave.
 - **Salvage.** A relay whose hop fails salvages the packet whenever it remembers a way on that avoids
@@ -86,8 +88,15 @@ Proved of one radio, whatever it hears and in whatever order. Most of the claims
 - **No silent loss.** A radio keeps each packet that it's given, transmits it, or notes why it's
   lost. It notes a delivery exactly when a packet reaches it as the end of its route.
 
-The proofs stop at the radio: it's handed an event, and answers with transmissions, timers and notes.
-That the network hands it the right events, and carries out its answers, is only tested.
+Those proofs stop at the radio: it's handed an event, and answers with transmissions, timers and
+notes. That the network hands it the right events, and carries out its answers, is only tested.
+
+Also proved:
+- **The limit.** No scenario that's accepted has more than 1,000,000 packets, and packets are only
+  refused as too many if they'd take the total over that. How many a series has, and which line is
+  reported, are only tested.
+- **The cost of replies.** Recording a reply's transmission adds one to the flood that it names, and
+  to no other. That each one is recorded, and printed on that flood's line, is only tested.
 
 Only tested, on examples and on random scenarios with jumps, walks and crashes:
 - Radios are silent without traffic.
@@ -95,15 +104,17 @@ Only tested, on examples and on random scenarios with jumps, walks and crashes:
 - Who hears each transmission, why a hop broke, and that relays' transmissions take 10ms.
 - Across a whole run, what the radios remember after each break and crash, and each route that they
   choose, agree with a plain model that reads the trace (src/memories.tests).
-- The costs of each radio and each flood. They're compared with the trace only in runs without
-  crashes, since a transmission that's cut off isn't traced.
+- Each flood's line in the report counts just the replies that answer it, going by their timing, even
+  those that a crash cuts off (src/replies.tests).
+- The costs of each radio, and of each flood's request. They're compared with the trace only in runs
+  without crashes, since a transmission that's cut off isn't traced.
 - In a network where nothing moves or crashes, a packet arrives exactly if a chain of radios leads
   to its destination.
 - In a network that has stopped changing, steady streams recover from their stale routes.
 
 Only tested, on examples:
 - How a search widens, waits and gives up, and that its later requests repeat its warnings.
-- What a reply carries, and that the target answers every copy of a request.
+- The route that a reply carries, and that the target answers every copy of a request.
 - Of equally short routes, the newest is chosen.
 - Reading the scenario, the report's words and the exit codes.
 
@@ -116,5 +127,5 @@ walking, 50 radios and 6,000 packets took about half a second, and 1,000 radios 
 took 20 seconds and 160 MB. Crowds are slow too: searching for an unreachable radio among 400 that
 all hear each other took 4 seconds, and among 800, a minute.
 
-The whole history is kept in memory. A million packets over one hop took 540 MB, and longer routes
-take more.
+The whole history is kept in memory, so a scenario within the limit can still need a lot. A million
+packets took 540 MB over one hop, 1.8 GB over 10 hops, and 4.7 GB over 30.
