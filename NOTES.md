@@ -8,21 +8,28 @@ None.
 2. Learning of a broken link cuts every remembered route at that link, and keeps the part before it.
 3. A relay forwards each discovery request at most once while it remains running.
 4. Radios stay silent until one of them has something to send.
-5. Every packet is accounted for: its journey ends once, and it's only called delivered if it
+5. Every packet is accounted for: each of its tries ends once, and it's only called delivered if it
    reached its destination by hops that worked.
 6. If nothing moves or crashes, a packet is delivered whenever a chain of radios leads to its
    destination.
-7. A radio remembers every route that it hears, until a broken link cuts it or the radio crashes.
-   But a packet teaches it no way across a link that's still ahead, and that it believes is broken.
+7. A radio remembers every route that it hears, until a broken or expired link cuts it or the radio
+   crashes. But a packet teaches it no way across a link that's still ahead, and that it believes is
+   broken.
 8. A relay whose hop fails a packet sends an error toward the sender, and salvages the packet
-   whenever it remembers a usable substitute.
+   whenever it remembers a usable substitute. The error tells whether it did.
 9. Once nothing moves or crashes any more, a steady stream of packets stops using broken routes, and
    gets through whenever a chain of radios leads to its destination.
 10. Each transmission of a reply is charged to the flood that it answers, also when a relay answers
     from memory.
 11. A scenario with more than 1,000,000 packets is refused before anything is simulated, at the first
     line that takes the total over. A series is refused without laying out its packets. The limit
-    changes nothing for a scenario that's within it.
+    changes nothing for a scenario that's within it. A resent packet counts once.
+12. No radio sends, salvages or replies from memory across a link that has expired for it, or shows
+    one. No link expires early: it lasts exactly one lifetime from its last renewal.
+13. Expiry is no break. It causes no transmission, distrust or warning, and ends no distrust.
+14. A packet is resent only after its last try was dropped, and at most as often as allowed, so it
+    never arrives twice. A sender never resends one that it was given before it last crashed.
+15. Without a `lifetime` line no link expires, and without a `resends` line no packet is resent.
 
 ## Other rules
 - A request's radius stops doubling at one less than the number of radios, which no route can
@@ -35,20 +42,28 @@ None.
   forward it.
 - A discovery's cost is every transmission of its requests and replies, even those that come after
   a route is found. Transmissions that fail, or that a crash cuts off, count too.
-- A radio uses its shortest route, and of equal ones the newest. Routes don't expire.
+- A radio uses its shortest route, and of equal ones the newest. Neither renewal nor expiry makes a
+  route newer. Of two routes that expiry makes the same at once, the newer stays. One that it makes
+  the beginning of another isn't kept beside it, whichever is newer.
+- A message renews the links of each route that it teaches, up to the first that the radio still
+  distrusts afterwards. A hop that works renews its link, but teaches no route and ends no distrust.
 - Links work both ways, so a break cuts routes in both directions, for everyone who hears of it.
 - A radio distrusts a broken link until it hears a message that has crossed the link or a reply that
   offers it, or crashes. A packet that has yet to cross the link doesn't count. A reply from a
   relay's memory does, since links come back.
-- A salvaged packet never goes back through a radio that it has passed, even if it's then dropped.
-- A sender whose first hop fails keeps the packet, and tries another route or a discovery. It doesn't
-  send again a packet that a relay dropped.
+- A salvaged packet never goes back through a radio that it has passed on that try, even if it's
+  then dropped.
+- A sender whose first hop fails keeps the packet, and tries another route or a discovery. That uses
+  up no resend.
+- If an error both ends a search and causes a resend, the packets that were waiting leave first.
+- Each try of a packet starts afresh, and may pass radios that an earlier one passed.
 - A sender's next discovery warns of the links that have failed its packets since the last one.
 - Replies and errors aren't salvaged, and their loss isn't reported.
 - Who hears a transmission is decided as it ends. A radio can make several at once.
 - A walking radio has covered a whole number of meters along each axis: the nearest, or of two, the
   even one. A new move starts from wherever it has got to.
-- At the same instant, the scenario's lines come first, in the order they were written.
+- At the same instant, links expire first. The scenario's lines come next, in the order they were
+  written.
 - A radio keeps only its count of discoveries through a crash, so that its new requests aren't taken
   for old ones. It goes on moving while it's down, and a packet that it's given then is lost.
 - Restarting a running radio crashes it first. Crashing one that's down does nothing.
