@@ -1,5 +1,5 @@
 // The routes that one radio remembers, and the links that it takes to be broken.
-import ./route { Link, RadioId, Route, crosses }
+import ./route { Link, LinkKey, RadioId, Route, crosses }
 
 type Belief = works | broken
 
@@ -9,7 +9,7 @@ pub type Cache {
   pub readonly routes: List<Route>,
   // The last that it learned of each link. A radio hears of each break many times, mostly of links
   // that it doesn't use, and this also spares it a search of its routes.
-  links: Map<(RadioId, RadioId), Belief>,
+  links: Map<LinkKey, Belief>,
 }
   claim every route in @routes {
     every hop in 0..route.hops() { @links.get(route.link(hop).key()) == :works }
@@ -49,7 +49,7 @@ pub fn Cache.learn(edit self, route: Route) {
   @routes.retain(known => not route.starts_with(known))
   for hop in 0..route.hops() {
     invariant every done in 0..hop { @links.get(route.link(done).key()) == :works }
-    invariant every key: (RadioId, RadioId) {
+    invariant every key: LinkKey {
       @links.get(key) == (old @links).get(key)
         or (@links.get(key) == :works and any done in 0..hop { route.link(done).key() == key })
     }
@@ -94,6 +94,22 @@ pub fn Cache.cut(edit self, link: Link) {
     }
 
     @learn(stump)
+  }
+}
+
+// Shortens every route that crosses one of the links. Unlike a cut, this doesn't hold the links to
+// be broken, and what's left of a route keeps its age.
+pub fn Cache.forget(edit self, links: Set<LinkKey>) {
+  // From the oldest on, so that of two that become the same, the newer stays.
+  var position: Size = 0
+  while position < @routes.size {
+    if @routes[position].before_any(links) is some(stump) {
+      @routes.remove(position)
+      if stump.hops() == 0 or @routes.any(known => known.starts_with(stump)) { continue }
+      @routes.insert(position, stump)
+    }
+
+    position += 1
   }
 }
 

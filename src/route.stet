@@ -11,7 +11,9 @@ pub fn Link.joins(self, a: RadioId, b: RadioId) -> Bool {
 }
 
 // The same for both directions.
-pub fn Link.key(self) -> (RadioId, RadioId) { (min(@from, @to), max(@from, @to)) }
+pub type LinkKey = (RadioId, RadioId)
+
+pub fn Link.key(self) -> LinkKey { (min(@from, @to), max(@from, @to)) }
 
 pub type Route { pub readonly radios: List<RadioId> }
   claim @radios.size > 0
@@ -94,6 +96,15 @@ pub fn Route.find_link(self, link: Link) -> Size? {
 
   for position in 0..@hops() {
     if link.joins(@radios[position], @radios[position + 1]) { return position }
+  }
+
+  none
+}
+
+// The part before the first of these links that it crosses, or none if it crosses none.
+pub fn Route.before_any(self, links: Set<LinkKey>) -> Route? {
+  for position in 0..@hops() {
+    if links.has(@link(position).key()) { return @up_to(position) }
   }
 
   none
