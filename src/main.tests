@@ -54,6 +54,14 @@ test "too many packets exit with 1, and print only the line at fault" with scena
   })
 }
 
+test "a lifetime of 0 is a mistake on its line" with scenarios {
+  input = "radio a 0 0\nradio b 100 0\nradio c 200 0\nlifetime 0s\nat 0s send a c\n"
+  stderr = "routes: line 4: expected `lifetime TIME`, with a time above 0\n"
+  with_tool(() => {
+    expect run_command("", input) == CommandResult { exit_code: 1, stderr }
+  })
+}
+
 test "shows the air and a radio's routes, before and after a break" with scenarios {
   input = chain + "at 2s show ann\nat 2s crash cat\nat 2s send ann cat\nat 3s show ann"
   trace = """

@@ -30,7 +30,7 @@ pub fn run(scenario: Scenario, keeps_trace: Bool = false) -> History {
   count = scenario.stations.size
   var network = Network {
     range: scenario.range,
-    radios: List.filled_by(count, id => Radio(id, widest_radius: count - 1)),
+    radios: List.filled_by(count, id => Radio(id, widest_radius: count - 1, scenario.lifetime)),
     tracks: scenario.stations.map(station => Track.still(station.position)),
     is_running: List.filled(count, true),
     history: History(count),
@@ -64,6 +64,7 @@ fn Network.perform(edit self, action: Action) {
       @is_running[radio] = true
     }
     :show(radio) => {
+      @tell_time(radio)
       @history.snapshots.push(Snapshot { time: @now, radio, routes: @radios[radio].cache.routes })
     }
   }
@@ -101,7 +102,10 @@ fn Network.finish_transmission(edit self, speaker: RadioId, take message: Messag
 
   event = Event.heard(message)
   for listener in listeners { @tell(listener, event) }
-  if event is :heard(:envelope(envelope)) and not listeners.has(envelope.addressee()) {
+  :heard(:envelope(envelope)) = event else return
+  if listeners.has(envelope.addressee()) {
+    @tell(speaker, :hop_worked(envelope.link()))
+  } else {
     @fail_hop(envelope)
   }
 }
@@ -126,8 +130,13 @@ fn Network.listeners(self, speaker: RadioId) -> List<RadioId> {
   listeners
 }
 
+// Nobody can notice that a radio's links have expired until it acts or is shown, so that's when
+// it's told the time. It has no answer to that.
+fn Network.tell_time(edit self, radio: RadioId) { _ = @radios[radio].handle(:clock(@now)) }
+
 // Hands an event to a radio, and does what it asks.
 fn Network.tell(edit self, radio: RadioId, event: Event) {
+  @tell_time(radio)
   out = @radios[radio].handle(event)
   for note in out.notes { @history.add_note(@now, radio, note) }
   for request in take out.requests { @transmit(radio, :request(request)) }

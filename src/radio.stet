@@ -1,6 +1,7 @@
-// The rules that each radio follows. A radio knows nothing of positions, clocks or other radios'
-// memories: it's handed one event at a time, and answers with what it wants done.
+// The rules that each radio follows. A radio knows nothing of positions or other radios' memories:
+// it's handed one event at a time, and answers with what it wants done.
 import ./cache { Cache, finishes }
+import ./expiry { Expiry, Lifetime }
 import ./messages { Body, DiscoveryId, Envelope, Message, PacketId, Request, RequestId }
 import ./route { Link, RadioId, Route, crosses }
 import ./search { Search }
@@ -9,7 +10,9 @@ pub type Event =
   | send(packet: PacketId, target: RadioId)
   | heard(Message)        // whoever it was meant for
   | hop_failed(Envelope)  // one that it transmitted wasn't acknowledged
+  | hop_worked(Link)      // or was
   | woke(Timer)
+  | clock(now: Duration)  // comes before anything else that happens at that time
   | crashed
 
 // Set when a request goes out, in case nobody answers it.
@@ -48,6 +51,7 @@ pub type Radio {
   pub readonly id: RadioId,
   widest_radius: Size,
   pub readonly cache: Cache = Cache(),
+  expiry: Expiry,
   pub readonly seen: Set<RequestId> = Set(),
   searches: Map<RadioId, Search> = Map(),  // by target
   // The links that have failed its packets since it last began a search.
@@ -60,10 +64,10 @@ pub type Radio {
   claim every route in @cache.routes { route.first() == @id }
 
 // `widest_radius` is the most hops that a route in this network could have.
-pub fn Radio.new(id: RadioId, widest_radius: Size) -> Radio {
+pub fn Radio.new(id: RadioId, widest_radius: Size, lifetime: Lifetime? = none) -> Radio {
   claim result.searches_only_for_strangers()
 
-  Radio { id, widest_radius }
+  Radio { id, widest_radius, expiry: Expiry(lifetime) }
 }
 
 // Whether it remembers no way to any radio that it's searching for.
@@ -79,7 +83,7 @@ pub spec fn reports_break(event: Event, link: Link) -> Bool {
     :hop_failed(envelope) => link.from == envelope.speaker() and link.to == envelope.addressee()
     :heard(:envelope(envelope)) => envelope.body is :error(broken, _) and broken == link
     :heard(:request(request)) => request.broken.has(link)
-    :send(_, _) | :woke(_) | :crashed => false
+    :send(_, _) | :hop_worked(_) | :woke(_) | :clock(_) | :crashed => false
   }
 }
 
@@ -88,7 +92,7 @@ spec fn is_reported_broken(way: [RadioId], event: Event) -> Bool {
     :hop_failed(envelope) => crosses(way, envelope.link())
     :heard(:envelope(envelope)) => envelope.body is :error(broken, _) and crosses(way, broken)
     :heard(:request(request)) => any link in request.broken { crosses(way, link) }
-    :send(_, _) | :woke(_) | :crashed => false
+    :send(_, _) | :hop_worked(_) | :woke(_) | :clock(_) | :crashed => false
   }
 }
 
@@ -120,7 +124,7 @@ spec fn teaches(event: Event, way: [RadioId], listener: RadioId) -> Bool {
       :reply(_, found) => found.teaches(way, envelope.speaker(), listener)
       :packet(_) | :error(_, _) => envelope.route.teaches(way, envelope.speaker(), listener)
     }
-    :send(_, _) | :hop_failed(_) | :woke(_) | :crashed => false
+    :send(_, _) | :hop_failed(_) | :hop_worked(_) | :woke(_) | :clock(_) | :crashed => false
   }
 }
 
@@ -148,7 +152,7 @@ spec fn belongs_to(event: Event, flood: RequestId) -> Bool {
   match event {
     :heard(:request(request)) => request.id == flood
     :heard(:envelope(envelope)) => envelope.body is :reply(answered, _) and answered == flood
-    :send(_, _) | :hop_failed(_) | :woke(_) | :crashed => false
+    :send(_, _) | :hop_failed(_) | :hop_worked(_) | :woke(_) | :clock(_) | :crashed => false
   }
 }
 
@@ -163,7 +167,7 @@ spec fn hands_over(event: Event, packet: PacketId, target: RadioId) -> Bool {
     :send(given, to) => given == packet and to == target
     :hop_failed(failed) =>
       failed.hop == 0 and failed.body == :packet(packet) and failed.route.last() == target
-    :heard(_) | :woke(_) | :crashed => false
+    :heard(_) | :hop_worked(_) | :woke(_) | :clock(_) | :crashed => false
   }
 }
 
@@ -391,7 +395,9 @@ pub fn Radio.handle(edit self, event: Event) -> Output {
       @finish_searches(edit out)
     }
     :hop_failed(envelope) => @recover(envelope, edit out)
+    :hop_worked(link) => @expiry.renew(link)
     :woke(timer) => @wake(timer, edit out)
+    :clock(now) => @expire(now)
     :crashed => @crash(edit out)
   }
 
@@ -410,7 +416,13 @@ fn Radio.route_to(self, target: RadioId) -> Route? {
   @cache.complete(Route.at(@id), target)
 }
 
-// Learns what a speaker's route teaches, and then cuts every route at each of the breaks.
+// One instant at a time, since the order decides which of two routes stays.
+fn Radio.expire(edit self, now: Duration) {
+  while @expiry.advance(now) is some(links) { @cache.forget(links) }
+}
+
+// Learns what a speaker's route teaches, cuts every route at each of the breaks, and renews what's
+// left of the lesson.
 fn Radio.learn(edit self, route: Route, speaker: RadioId, breaks: [Link]) {
   claim every way: List<RadioId> {
     @cache.knows(way)
@@ -431,8 +443,17 @@ fn Radio.learn(edit self, route: Route, speaker: RadioId, breaks: [Link]) {
     }
   }
 
-  for fragment in route.fragments(speaker, listener: @id) { @cache.learn(fragment) }
+  fragments = route.fragments(speaker, listener: @id)
+  for fragment in fragments { @cache.learn(fragment) }
   for link in breaks { @cache.cut(link) }
+
+  if @expiry.lifetime is none { return }
+  for fragment in fragments {
+    for hop in 0..fragment.hops() {
+      if @cache.distrusts(fragment.link(hop)) { break }
+      @expiry.renew(fragment.link(hop))
+    }
+  }
 }
 
 fn Radio.send(edit self, packet: PacketId, target: RadioId, edit out: Output) {
@@ -655,7 +676,12 @@ fn Radio.crash(edit self, edit out: Output) {
     out.note_all(search.packets(), :lost_in_crash)
   }
 
-  self = Radio { id: @id, widest_radius: @widest_radius, discoveries_started: @discoveries_started }
+  self = Radio {
+    id: @id,
+    widest_radius: @widest_radius,
+    expiry: Expiry(@expiry.lifetime, @expiry.now),
+    discoveries_started: @discoveries_started,
+  }
 }
 
 fn Output.note_all(edit self, packets: [PacketId], step: Step) {

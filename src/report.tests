@@ -160,3 +160,59 @@ test "a reply from a relay's memory is charged to the flood that reached the rel
 
     """
 }
+
+test "a link expires one lifetime after its last renewal, before that instant's lines" {
+  text = """
+    lifetime 10s
+    radio a 0 0
+    radio b 100 0
+    radio c 200 0
+    at 0s send a c
+    at 5s send a b
+    at 10089ms show a
+    at 10090ms show a
+    at 15009ms show a
+    at 15010ms send a b
+    """
+  expect report_of(text) == """
+    Packet 1, a to c: delivered in 90ms, over 2 hops
+       0.000s  a has no route, and waits for discovery 1
+       0.070s  a sends it by a > b > c
+       0.080s  b relays it
+       0.090s  c receives it
+
+    Packet 2, a to b: delivered in 10ms, over 1 hop
+       5.000s  a sends it by a > b
+       5.010s  b receives it
+
+    Packet 3, a to b: delivered in 30ms, over 1 hop
+      15.010s  a has no route, and waits for discovery 2
+      15.030s  a sends it by a > b
+      15.040s  b receives it
+
+    Discovery 1, a for c: found a > b > c in 70ms, at a cost of 5 transmissions
+       0.000s  radius 1: 1 for the request, 0 for replies
+       0.030s  radius 2: 2 for the request, 2 for replies
+
+    Discovery 2, a for b: found a > b in 20ms, at a cost of 2 transmissions
+      15.010s  radius 1: 1 for the request, 1 for replies
+
+    At 10.089s, a remembers 1 route
+      a > b > c
+
+    At 10.090s, a remembers 1 route
+      a > b
+
+    At 15.009s, a remembers 1 route
+      a > b
+
+    Transmissions  packets  requests  replies  errors
+      a                  3         3        0       0
+      b                  1         1        2       0
+      c                  0         0        1       0
+
+    Delivered 3 of 3 packets.
+    Carrying packets took 4 transmissions, discovery 7, and reporting breaks 0.
+
+    """
+}

@@ -1,4 +1,5 @@
 // Reads the user's description of a run. README.md gives the format.
+import ./expiry { Lifetime }
 import ./field { Coordinate, Point, Range }
 import ./route { RadioId }
 
@@ -18,6 +19,7 @@ spec fn packets_in(cues: [Cue]) -> Int { cues.count(cue => cue.action is :send(_
 
 pub data Scenario {
   range: Range,
+  lifetime: Lifetime? = none,
   stations: List<Station>,  // by RadioId
   cues: List<Cue>,          // in order of time, and then as they were written
 }
@@ -31,6 +33,8 @@ pub type Problem =
   | bad_coordinate(Text)
   | bad_range(Text)
   | repeated_range
+  | bad_lifetime
+  | repeated_lifetime
   | bad_time(Text)
   | bad_repetition
   | sent_to_itself
@@ -50,6 +54,8 @@ pub fn Problem.message(self) -> Text {
     :bad_coordinate(word) => "`{word}` isn't a whole number of meters within a billion of 0"
     :bad_range(word) => "`{word}` isn't a whole number of meters from 0 to 3 billion"
     :repeated_range => "the range is already set"
+    :bad_lifetime => "expected `lifetime TIME`, with a time above 0"
+    :repeated_lifetime => "the lifetime is already set"
     :bad_time(word) => "`{word}` isn't a time such as 250ms or 1.5s, from 0 to a billion seconds"
     :bad_repetition => "`every` needs a time above 0, and `until` one that isn't before the start"
     :sent_to_itself => "a radio can't send to itself"
@@ -68,6 +74,7 @@ type Seconds = Decimal(3)
 
 type Draft {
   range: Range? = none,
+  lifetime: Lifetime? = none,
   stations: List<Station> = [],
   ids: Map<Text, RadioId> = Map(),
   cues: List<Cue> = [],
@@ -88,6 +95,7 @@ pub fn parse(text: Str) -> Scenario {
 
   Scenario {
     range: draft.range else default_range,
+    lifetime: draft.lifetime,
     stations: draft.stations,
     cues: draft.cues.sorted_by(cue => cue.time),
   }
@@ -99,6 +107,10 @@ fn Draft.add_line(edit self, words: [Str]) {
     ["range", meters] => {
       if @range is not none { fail Problem.repeated_range }
       @range = parse_range(meters)
+    }
+    ["lifetime", ..] => {
+      if @lifetime is not none { fail Problem.repeated_lifetime }
+      @lifetime = parse_lifetime(words[1..])
     }
     ["radio", name, x, y] => {
       if not name.bytes.all(byte => name_bytes.has(byte)) { fail Problem.bad_name(name) }
@@ -164,6 +176,11 @@ fn Draft.radio(self, name: Str) -> RadioId { @ids.get(name) else fail Problem.un
 fn parse_range(word: Str) -> Range {
   meters = word.to_int() else fail Problem.bad_range(word)
   Range.of(meters) else fail Problem.bad_range(word)
+}
+
+fn parse_lifetime(words: [Str]) -> Lifetime {
+  [time] = words else fail Problem.bad_lifetime
+  Lifetime.of(parse_time(time)) else fail Problem.bad_lifetime
 }
 
 fn parse_point(x: Str, y: Str) -> Point { Point { x: parse_coordinate(x), y: parse_coordinate(y) } }

@@ -50,6 +50,17 @@ expect problem_in("at 1s send ann ann") == :sent_to_itself
 expect problem_in("at 1s send ann bob every 0s until 2s") == :bad_repetition
 expect problem_in("at 3s send ann bob every 1s until 2s") == :bad_repetition
 
+test "a lifetime is one time above 0, and may come once, anywhere" {
+  expect parse("lifetime 1ms\n{two_radios}").lifetime == 1ms
+  expect parse("{two_radios}at 1s show ann\nlifetime 120s").lifetime == 120s
+  expect problem_in("lifetime {each("0s", "0ms", "", "1s 2s")}") == :bad_lifetime
+  for time in ["5", "-1s", "0.0005s", "1000000000.001s"] {
+    expect problem_in("lifetime {time}") == :bad_time(time)
+  }
+
+  expect complaint_about("lifetime 1s\nlifetime 1s") == "line 4: the lifetime is already set"
+}
+
 test "a time needs a unit, and has to be whole milliseconds within the limit" {
   time = each("1", "s", "-1s", "0.0005s", "1.5ms", "1000000000.001s", "99999999999999999999s")
   expect problem_in("at {time} send ann bob") == :bad_time(time)
