@@ -7,10 +7,12 @@ pub type Expiry {
   pub readonly lifetime: Lifetime?,  // with none, no link is timed
   pub readonly now: Duration,        // the last time that the radio was told
   deadlines: Map<LinkKey, Duration>,
+  // nothing expires before this, which spares most searches of the deadlines
+  quiet_until: Duration,
 }
 
 pub fn Expiry.new(lifetime: Lifetime?, now: Duration = 0s) -> Expiry {
-  Expiry { lifetime, now, deadlines: Map() }
+  Expiry { lifetime, now, deadlines: Map(), quiet_until: now }
 }
 
 pub fn Expiry.renew(edit self, link: Link) {
@@ -21,14 +23,20 @@ pub fn Expiry.renew(edit self, link: Link) {
 // Moves on toward a time. If links expire by then, it stops at the first instant that any do, and
 // returns those.
 pub fn Expiry.advance(edit self, time: Duration) -> Set<LinkKey>? {
-  var next = time, expired = Set<LinkKey>()
-  for _, deadline in @deadlines { next = min(next, deadline) }
-  for key, deadline in @deadlines {
-    if deadline == next { expired.add(key) }
+  lifetime = @lifetime else return none
+  if @quiet_until <= time {
+    @quiet_until = time + lifetime
+    for _, deadline in @deadlines { @quiet_until = min(@quiet_until, deadline) }
   }
 
-  @now = next
-  if expired.is_empty() { return none }
+  @now = min(time, @quiet_until)
+  if time < @quiet_until { return none }
+
+  var expired = Set<LinkKey>()
+  for key, deadline in @deadlines {
+    if deadline == @now { expired.add(key) }
+  }
+
   for key in expired { @deadlines.swap_remove(key) }
   expired
 }

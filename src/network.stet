@@ -16,6 +16,8 @@ fn is_earlier(a: Appointment, b: Appointment) -> Bool { (a.time, a.order) < (b.t
 
 type Network {
   range: Range,
+  // without one, radios have no use for the time, or for word of a hop that worked
+  has_lifetime: Bool,
   radios: List<Radio>,
   tracks: List<Track>,
   is_running: List<Bool>,
@@ -30,6 +32,7 @@ pub fn run(scenario: Scenario, keeps_trace: Bool = false) -> History {
   count = scenario.stations.size
   var network = Network {
     range: scenario.range,
+    has_lifetime: scenario.lifetime is not none,
     radios: List.filled_by(count, id => Radio(id, widest_radius: count - 1, scenario.lifetime)),
     tracks: scenario.stations.map(station => Track.still(station.position)),
     is_running: List.filled(count, true),
@@ -103,10 +106,10 @@ fn Network.finish_transmission(edit self, speaker: RadioId, take message: Messag
   event = Event.heard(message)
   for listener in listeners { @tell(listener, event) }
   :heard(:envelope(envelope)) = event else return
-  if listeners.has(envelope.addressee()) {
-    @tell(speaker, :hop_worked(envelope.link()))
-  } else {
+  if not listeners.has(envelope.addressee()) {
     @fail_hop(envelope)
+  } else if @has_lifetime {
+    @tell(speaker, :hop_worked(envelope.link()))
   }
 }
 
@@ -132,7 +135,9 @@ fn Network.listeners(self, speaker: RadioId) -> List<RadioId> {
 
 // Nobody can notice that a radio's links have expired until it acts or is shown, so that's when
 // it's told the time. It has no answer to that.
-fn Network.tell_time(edit self, radio: RadioId) { _ = @radios[radio].handle(:clock(@now)) }
+fn Network.tell_time(edit self, radio: RadioId) {
+  if @has_lifetime { _ = @radios[radio].handle(:clock(@now)) }
+}
 
 // Hands an event to a radio, and does what it asks.
 fn Network.tell(edit self, radio: RadioId, event: Event) {
