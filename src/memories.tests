@@ -6,7 +6,7 @@ import ./network
 import ./radio { Step }
 import ./route { Link, RadioId }
 import ./scenario { Cue, Scenario }
-import ./whole_runs { random_scenario }
+import ./whole_runs { random_scenario, with_lifetime }
 
 // The radios from the one that remembers it to some other. Every beginning is spelled out.
 type Way = List<RadioId>
@@ -15,12 +15,24 @@ type Way = List<RadioId>
 data Mind {
   ways: Set<Way> = Set(),
   broken: Set<(RadioId, RadioId)> = Set(),
+  renewed: Map<(RadioId, RadioId), Duration> = Map(),  // in both directions too
   waiting: List<PacketId> = [],
 }
 
+fn Mind.renew(edit self, a: RadioId, b: RadioId, now: Duration) {
+  @renewed[(a, b)] = now
+  @renewed[(b, a)] = now
+}
+
+fn Mind.age(edit self, now: Duration, lifetime: Duration?) {
+  limit = lifetime else return
+  @ways.retain(way => every i in 1..way.size { now - @renewed[(way[i - 1], way[i])] < limit })
+}
+
 // Follows a route from the speaker to each of its ends. If that leads to the listener itself, the
-// way starts again from there.
-fn Mind.overhear(edit self, listener: RadioId, speaker: RadioId, route: [RadioId]) {
+// way starts again from there. Returns the ways that it's taught.
+fn Mind.overhear(edit self, listener: RadioId, speaker: RadioId, route: [RadioId]) -> List<Way> {
+  var taught = List<Way>()
   for step in [-1, 1] {
     var way: Way = [listener]
     var position: Int = route.find(speaker) else panic("a speaker is on its route")
@@ -29,6 +41,7 @@ fn Mind.overhear(edit self, listener: RadioId, speaker: RadioId, route: [RadioId
       way.push(next)
       if way.size > 1 {
         @ways.add(way)
+        taught.push(way)
         previous = way[way.size - 2]
         @broken.swap_remove((previous, next))
         @broken.swap_remove((next, previous))
@@ -37,6 +50,8 @@ fn Mind.overhear(edit self, listener: RadioId, speaker: RadioId, route: [RadioId
       position += step
     }
   }
+
+  taught
 }
 
 fn Mind.cut(edit self, link: Link) {
@@ -81,6 +96,7 @@ fn failed_hop(sent: Transmission) -> Envelope? {
 
 data Model {
   record: read History,
+  lifetime: Duration?,
   minds: List<Mind>,
   packets: Size = 0,    // how many the user has given,
   snapshots: Size = 0,  // and asked for
@@ -113,6 +129,7 @@ fn Model.perform(edit self, cue: Cue) {
   match cue.action {
     :send(from, _) => {
       if @record.journeys[@packets].entries[0].step is not :sender_is_down {
+        @minds[from].age(cue.time, @lifetime)
         @minds[from].waiting.push(@packets)
         @release(from, cue.time)
       }
@@ -121,6 +138,7 @@ fn Model.perform(edit self, cue: Cue) {
     }
     :crash(radio) | :restart(radio) => @minds[radio] = Mind {}
     :show(radio) => {
+      @minds[radio].age(cue.time, @lifetime)
       expect ways_in(@record.snapshots[@snapshots]) == @minds[radio].ways
       @snapshots += 1
     }
@@ -145,13 +163,24 @@ fn Model.carry(edit self, sent: Transmission) {
   }
 
   for listener in sent.listeners {
-    doubts = @minds[listener].doubts(listener, sent)
-    @minds[listener].overhear(listener, sent.speaker, route.radios)
-    for link in warnings(sent) + doubts { @minds[listener].cut(link) }
+    edit mind = @minds[listener]
+    mind.age(sent.time, @lifetime)
+    doubts = mind.doubts(listener, sent)
+    taught = mind.overhear(listener, sent.speaker, route.radios)
+    for link in warnings(sent) + doubts { mind.cut(link) }
+    for way in taught {
+      if mind.ways.has(way) { mind.renew(way[way.size - 2], way[way.size - 1], sent.time) }
+    }
+
     @release(listener, sent.time)
   }
 
-  if failed_hop(sent) is some(envelope) { @recover(envelope, sent.time) }
+  @minds[sent.speaker].age(sent.time, @lifetime)
+  if failed_hop(sent) is some(envelope) {
+    @recover(envelope, sent.time)
+  } else if sent.message is :envelope(envelope) {
+    @minds[sent.speaker].renew(sent.speaker, envelope.route.radios[envelope.hop + 1], sent.time)
+  }
 }
 
 // A relay salvages a packet exactly if it remembers a usable substitute.
@@ -176,13 +205,23 @@ fn Model.recover(edit self, envelope: Envelope, now: Duration) {
   }
 }
 
-// Shows each radio just after it learns of a break or crashes, and all of them at the end.
+// Shows each radio just after it learns of a break or crashes, and all of them at the end. With
+// a lifetime, it also shows some just before and just as a transmission's renewals run out.
 fn with_shows(plan: Scenario, trace: [Transmission]) -> Scenario {
   var moments = Set<(Duration, RadioId)>()
   for sent in trace {
     if failed_hop(sent) is not none { moments.add((sent.time, sent.speaker)) }
     if warnings(sent).is_empty() { continue }
     for listener in sent.listeners { moments.add((sent.time, listener)) }
+  }
+
+  if plan.lifetime is some(lifetime) {
+    for index in 0..trace.size by 7 {
+      sent = trace[index]
+      for radio in [sent.speaker] + sent.listeners.first_items(1) {
+        for early in [1ms, 2ms] { moments.add((sent.time + lifetime - early, radio)) }
+      }
+    }
   }
 
   for cue in plan.cues {
@@ -194,14 +233,18 @@ fn with_shows(plan: Scenario, trace: [Transmission]) -> Scenario {
   Scenario { ..plan, cues: (plan.cues + shows).sorted_by(cue => cue.time) }
 }
 
-test "radios remember what they've heard but for the breaks, and use the best of it" (seed: u32) {
-  unwatched = random_scenario(seed)
+fn check_memories(unwatched: Scenario) {
   trace = network.run(unwatched, keeps_trace: true).trace
   plan = with_shows(unwatched, trace)
   record = network.run(plan, keeps_trace: true)
   expect record.trace == trace
 
-  var model = Model { record, minds: List.filled(plan.stations.size, Mind {}) }
+  var model = Model {
+    record,
+    lifetime: plan.lifetime,
+    minds: List.filled(plan.stations.size, Mind {}),
+  }
+
   var carried = 0
   for cue in plan.cues {
     while trace.get(carried) is some(sent) and sent.time < cue.time {
@@ -215,4 +258,12 @@ test "radios remember what they've heard but for the breaks, and use the best of
   expect carried == trace.size
   entries = record.journeys.flat_map(journey => journey.entries)
   expect model.choices == entries.count(entry => entry.step is :sent(_) | :salvaged(_))
+}
+
+test "radios remember what they've heard but for the breaks, and use the best of it" (seed: u32) {
+  check_memories(random_scenario(seed))
+}
+
+test "with a lifetime, they remember each link just that long after its last renewal" (seed: u32) {
+  check_memories(with_lifetime(random_scenario(seed), seed))
 }

@@ -138,8 +138,9 @@ fn reachable_from(start: Int, cells: [(Cell, Cell)]) -> List<Int> {
 test "in a still network, a packet arrives exactly if a chain leads to its destination" (
   cells: [(Cell, Cell); 12],
   traffic: List<(Pause, Pick, Pick)>,
+  lifetime: Pause,
 ) {
-  var text = "range 15\n", time = 0
+  var text = each("range 15\n", "range 15\nlifetime {1 + 3 * lifetime}ms\n"), time = 0
   for id, (x, y) in cells { text.add("radio r{id} {10 * x} {10 * y}\n") }
   for (pause, from, to) in traffic {
     time += 5 * pause

@@ -27,8 +27,8 @@ fn reachable_from(start: Int, places: [Place]) -> List<Int> {
   reached
 }
 
-test "once the network is still, steady streams get through wherever a chain leads" (seed: u32) {
-  var rng = random.new(seed), text = "", places = List<Place>()
+fn check_recovery(seed: u32, settings: Str = "") {
+  var rng = random.new(seed), text = "{settings}\n", places = List<Place>()
   for id in 0..radio_count {
     place = random_place(edit rng)
     text.add("radio r{id} {place.x} {place.y}\n")
@@ -65,4 +65,12 @@ test "once the network is still, steady streams get through wherever a chain lea
       expect not journey.entries.any(entry => entry.step is :hop_broke(_, _))
     }
   }
+}
+
+test "once the network is still, steady streams get through wherever a chain leads" (seed: u32) {
+  check_recovery(seed)
+}
+
+test "they recover with a lifetime too" (seed: u32, choice: u8) {
+  check_recovery(seed, "lifetime {["1ms", "45ms", "2s", "21s"][choice % 4]}")
 }

@@ -32,6 +32,13 @@ pub fn random_scenario(seed: u32) -> Scenario {
   scenario.parse(text) catch invalid { panic("line {invalid.line_number} is invalid") }
 }
 
+// From less than a hop to longer than most pauses. Links can expire just as something else happens.
+pub fn with_lifetime(plan: Scenario, seed: u32) -> Scenario {
+  var rng = random.new(~seed)
+  longest = [4, 40, 400, 2000][rng.below(4)]
+  Scenario { ..plan, lifetime: 5ms * (1 + rng.below(longest)) }
+}
+
 // One coordinate's latest move, in milliseconds. This is worked out apart from src/field.stet.
 data Walk { from: Int, to: Int, start: Int = 0, length: Int = 0 }
 
@@ -186,8 +193,7 @@ fn check_relays(plan: Scenario, record: History) {
   }
 }
 
-fn checked_run(seed: u32) -> History {
-  plan = random_scenario(seed)
+fn checked_run(plan: Scenario) -> History {
   record = network.run(plan, keeps_trace: true)
   expect record.journeys.size == plan.cues.count(cue => cue.action is :send(_, _))
   check_air(plan, record)
@@ -198,12 +204,20 @@ fn checked_run(seed: u32) -> History {
   record
 }
 
-test "the rules hold whatever moves or crashes" (seed: u32) { _ = checked_run(seed) }
+test "the rules hold whatever moves or crashes" (seed: u32) {
+  _ = checked_run(random_scenario(seed))
+}
+
+test "the rules hold when links expire too" (seed: u32) {
+  _ = checked_run(with_lifetime(random_scenario(seed), seed))
+}
 
 test "such runs have salvages, crashes and every way to end" {
   var entries = List<Entry>()
   for seed in 0..10 {
-    entries.append(checked_run(u32(seed)).journeys.flat_map(journey => journey.entries))
+    entries.append(
+      checked_run(random_scenario(u32(seed))).journeys.flat_map(journey => journey.entries)
+    )
   }
 
   expect entries.any(entry => entry.step is :salvaged(_))
@@ -212,6 +226,12 @@ test "such runs have salvages, crashes and every way to end" {
   for ending in [Step.delivered, :no_route_found, :no_substitute, :lost_in_crash, :sender_is_down] {
     expect entries.any(entry => entry.step == ending)
   }
+}
+
+test "a lifetime that outlasts the run changes nothing" (seed: u32) {
+  plan = random_scenario(seed)
+  expect network.run(Scenario { ..plan, lifetime: 24h }, keeps_trace: true)
+    == network.run(plan, keeps_trace: true)
 }
 
 test "radios that move and crash stay silent if they have nothing to send" (seed: u32) {
