@@ -98,7 +98,7 @@ pub fn History.add_transmission(edit self, now: Duration, speaker: RadioId, mess
         @attempt(request).replies += 1
         @tallies[speaker].replies += 1
       }
-      :error(_, _) => @tallies[speaker].errors += 1
+      :error(_, _, _) => @tallies[speaker].errors += 1
     }
   }
 }

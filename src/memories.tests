@@ -84,7 +84,7 @@ fn Mind.best_routes(self, passed: [RadioId], target: RadioId) -> List<Way> {
 fn warnings(sent: Transmission) -> List<Link> {
   match sent.message {
     :request(request) => request.broken
-    :envelope(Envelope { body: :error(link, _), .. }) => [link]
+    :envelope(Envelope { body: :error(link, _, _), .. }) => [link]
     :envelope(_) => []
   }
 }

@@ -23,10 +23,14 @@ pub data Request {
   broken: List<Link> = [],
 }
 
+// What a relay did with a packet whose hop failed.
+pub type Fate = dropped | salvaged
+
 pub type Body =
   | packet(PacketId)
   | reply(request: RequestId, found: Route)
-  | error(broken: Link, packet: PacketId)  // tells a packet's sender of a hop that failed
+  // tells a packet's sender of a hop that failed
+  | error(broken: Link, packet: PacketId, fate: Fate)
 
 // A body that follows a route. It's crossing the hop that starts at position `hop`.
 pub data Envelope { route: Route, hop: Size, body: Body } where hop < route.hops()

@@ -2,7 +2,7 @@
 // it's handed one event at a time, and answers with what it wants done.
 import ./cache { Cache, finishes }
 import ./expiry { Expiry, Lifetime }
-import ./messages { Body, DiscoveryId, Envelope, Message, PacketId, Request, RequestId }
+import ./messages { Body, DiscoveryId, Envelope, Fate, Message, PacketId, Request, RequestId }
 import ./route { Link, RadioId, Route, crosses }
 import ./search { Search }
 
@@ -81,7 +81,7 @@ spec fn Radio.searches_only_for_strangers(self) -> Bool {
 pub spec fn reports_break(event: Event, link: Link) -> Bool {
   match event {
     :hop_failed(envelope) => link.from == envelope.speaker() and link.to == envelope.addressee()
-    :heard(:envelope(envelope)) => envelope.body is :error(broken, _) and broken == link
+    :heard(:envelope(envelope)) => envelope.body is :error(broken, _, _) and broken == link
     :heard(:request(request)) => request.broken.has(link)
     :send(_, _) | :hop_worked(_) | :woke(_) | :clock(_) | :crashed => false
   }
@@ -90,7 +90,7 @@ pub spec fn reports_break(event: Event, link: Link) -> Bool {
 spec fn is_reported_broken(way: [RadioId], event: Event) -> Bool {
   match event {
     :hop_failed(envelope) => crosses(way, envelope.link())
-    :heard(:envelope(envelope)) => envelope.body is :error(broken, _) and crosses(way, broken)
+    :heard(:envelope(envelope)) => envelope.body is :error(broken, _, _) and crosses(way, broken)
     :heard(:request(request)) => any link in request.broken { crosses(way, link) }
     :send(_, _) | :hop_worked(_) | :woke(_) | :clock(_) | :crashed => false
   }
@@ -122,7 +122,7 @@ spec fn teaches(event: Event, way: [RadioId], listener: RadioId) -> Bool {
     :heard(:request(request)) => request.path.teaches(way, request.path.last(), listener)
     :heard(:envelope(envelope)) => match envelope.body {
       :reply(_, found) => found.teaches(way, envelope.speaker(), listener)
-      :packet(_) | :error(_, _) => envelope.route.teaches(way, envelope.speaker(), listener)
+      :packet(_) | :error(_, _, _) => envelope.route.teaches(way, envelope.speaker(), listener)
     }
     :send(_, _) | :hop_failed(_) | :hop_worked(_) | :woke(_) | :clock(_) | :crashed => false
   }
@@ -298,10 +298,16 @@ pub fn Radio.handle(edit self, event: Event) -> Output {
     }
   }
 
-  // Salvaged or not, it sends word of the break back the way that the packet came.
+  // Salvaged or not, it sends word of the break back the way that the packet came, and says which.
   claim if event is :hop_failed(failed) and failed.hop > 0 and failed.body is :packet(packet) {
+    fate: Fate = if result.notes.has(:packet(packet, :no_substitute)) {
+      :dropped
+    } else {
+      :salvaged
+    }
+
     any envelope in result.envelopes {
-      envelope.body == :error(failed.link(), packet)
+      envelope.body == :error(failed.link(), packet, fate)
         and envelope.hop == 0
         and envelope.route.radios == failed.route.radios[..failed.hop + 1].reversed()
     }
@@ -574,7 +580,7 @@ fn Radio.hear_request(edit self, request: Request, edit out: Output) {
 // before its sender heard of a break, so it's no evidence for the hops that it has yet to make.
 fn Radio.breaks_in(self, envelope: Envelope) -> List<Link> {
   claim match envelope.body {
-    :error(broken, _) => result == [broken]
+    :error(broken, _, _) => result == [broken]
     :reply(_, _) => result.is_empty()
     :packet(_) => every link: Link {
       result.has(link) == (@cache.distrusts(link) and has_yet_to_cross(envelope, link, @id))
@@ -582,7 +588,7 @@ fn Radio.breaks_in(self, envelope: Envelope) -> List<Link> {
   }
 
   match envelope.body {
-    :error(broken, _) => [broken]
+    :error(broken, _, _) => [broken]
     :reply(_, _) => []
     :packet(_) => {
       hops_made = if envelope.addressee() == @id { envelope.hop + 1 } else { envelope.hop }
@@ -600,7 +606,7 @@ fn Radio.breaks_in(self, envelope: Envelope) -> List<Link> {
 fn Radio.hear_envelope(edit self, envelope: Envelope, edit out: Output) {
   // A reply retraces the start of the route that it carries, so that one says it all.
   lesson = match envelope.body {
-    :packet(_) | :error(_, _) => envelope.route
+    :packet(_) | :error(_, _, _) => envelope.route
     :reply(_, found) => found
   }
 
@@ -616,7 +622,7 @@ fn Radio.hear_envelope(edit self, envelope: Envelope, edit out: Output) {
     :packet(packet) =>
       out.notes.push(:packet(packet, if has_arrived { :delivered } else { :relayed }))
     :reply(_, _) => {}
-    :error(broken, packet) => if has_arrived {
+    :error(broken, packet, _) => if has_arrived {
       @unannounced.push_unique(broken)
       out.notes.push(:packet(packet, :told_of_break(broken)))
     }
@@ -637,10 +643,12 @@ fn Radio.recover(edit self, envelope: Envelope, edit out: Output) {
   }
 
   so_far = envelope.route.up_to(envelope.hop)
-  out.post(so_far.reversed(), :error(broken, packet))
 
   // The new route keeps the hops that are done, so the packet never comes back to a radio.
-  if @cache.complete(so_far, target) is some(route) {
+  substitute = @cache.complete(so_far, target)
+  fate: Fate = if substitute is none { :dropped } else { :salvaged }
+  out.post(so_far.reversed(), :error(broken, packet, fate))
+  if substitute is some(route) {
     out.notes.push(:packet(packet, :salvaged(route)))
     out.envelopes.push(Envelope { ..envelope, route })
   } else {

@@ -95,7 +95,7 @@ test "a relay whose hop fails cuts its routes, and tells the sender" {
   var radio = Radio(2, widest_radius: 8)
   stuck = radio.gets(envelope_on([0, 1, 2, 3, 9], 1)).envelopes[0]
   expect radio.handle(:hop_failed(stuck)) == Output {
-    envelopes: [envelope_on([2, 1, 0], 0, :error(broken, 7))],
+    envelopes: [envelope_on([2, 1, 0], 0, :error(broken, 7, :dropped))],
     notes: [:packet(7, :no_substitute)],
   }
 
@@ -107,14 +107,14 @@ test "whoever hears an error cuts their routes, even in passing" {
   var radio = Radio(id, widest_radius: 8)
   _ = radio.gets(envelope_on([0, 1, 2, 3, 9], 2))
   expect radio.route_to(9) is not none
-  _ = radio.gets(envelope_on([2, 1, 0], 0, :error(broken, 7)))
+  _ = radio.gets(envelope_on([2, 1, 0], 0, :error(broken, 7, :dropped)))
   expect radio.route_to(9) is none and radio.route_to(3) is none and radio.route_to(2) is not none
 }
 
 // It has heard that 2 > 3 is broken, though it had no route across that.
 fn warned_radio(id: RadioId) -> Radio {
   var radio = Radio(id, widest_radius: 8)
-  _ = radio.gets(envelope_on([7, 8], 0, :error(broken, 6)))
+  _ = radio.gets(envelope_on([7, 8], 0, :error(broken, 6, :dropped)))
   radio
 }
 
@@ -161,7 +161,7 @@ test "a sender whose first hop fails tries its other route, and then a discovery
 
 test "a reply or an error that can't go on causes no more traffic" {
   var radio = Radio(1, widest_radius: 8)
-  body = each(Body.error(broken, 7), Body.reply(first_request, route_of([0, 1, 2])))
+  body = each(Body.error(broken, 7, :dropped), Body.reply(first_request, route_of([0, 1, 2])))
   stuck = radio.gets(envelope_on([2, 1, 0], 0, body)).envelopes[0]
   expect radio.handle(:hop_failed(stuck)) == Output {}
   expect radio.route_to(0) is none
@@ -171,7 +171,10 @@ test "a relay salvages a packet by a route that it overheard" {
   var radio = Radio(2, widest_radius: 8)
   _ = radio.gets(envelope_on([4, 5, 9], 0))
   expect radio.handle(:hop_failed(envelope_on([0, 1, 2, 3, 9], 2))) == Output {
-    envelopes: [envelope_on([2, 1, 0], 0, :error(broken, 7)), envelope_on([0, 1, 2, 4, 5, 9], 2)],
+    envelopes: [
+      envelope_on([2, 1, 0], 0, :error(broken, 7, :salvaged)),
+      envelope_on([0, 1, 2, 4, 5, 9], 2),
+    ],
     notes: [:packet(7, :salvaged(route_of([0, 1, 2, 4, 5, 9])))],
   }
 }
@@ -185,7 +188,7 @@ test "a substitute can't go back through a radio that the packet has passed" {
 
 test "a sender's next discovery warns of the break, and the one after doesn't" {
   var radio = Radio(0, widest_radius: 8)
-  _ = radio.gets(envelope_on([2, 1, 0], 1, :error(broken, 7)))
+  _ = radio.gets(envelope_on([2, 1, 0], 1, :error(broken, 7, :dropped)))
   first = radio.handle(:send(8, 9))
   expect first.requests[0].broken == [broken]
   expect radio.handle(:woke(first.timers[0])).requests[0].broken == [broken]
@@ -210,7 +213,7 @@ test "a sender warns of its own failed first hop, at once or in a later discover
 
 test "a radio doesn't warn of links that failed other radios' packets" {
   var radio = Radio(each(1, 5), widest_radius: 8)
-  _ = radio.gets(envelope_on([2, 1, 0], 0, :error(broken, 7)))
+  _ = radio.gets(envelope_on([2, 1, 0], 0, :error(broken, 7, :dropped)))
   expect radio.handle(:send(8, 9)).requests[0].broken.is_empty()
 }
 
@@ -239,7 +242,7 @@ test "any overheard route ends a search, and only the search for its radio" {
   message = each(
     Message.request(Request { id: theirs, target: 5, radius: 2, path: route_of([9, 4]) }),
     Message.envelope(envelope_on([4, 9], 0, :packet(1))),
-    Message.envelope(envelope_on([9, 4, 5], 1, :error(broken, 1))),
+    Message.envelope(envelope_on([9, 4, 5], 1, :error(broken, 1, :dropped))),
     Message.envelope(envelope_on([4, 9], 0, :reply(theirs, route_of([9, 4, 5])))),
   )
 
@@ -257,7 +260,7 @@ test "a crash forgets routes, searches, seen requests and breaks, but not the co
   var radio = Radio(3, widest_radius: 8)
   timer = radio.handle(:send(7, 9)).timers[0]
   _ = radio.hears(request_by([0, 1]))
-  _ = radio.gets(envelope_on([2, 1, 3], 1, :error(Link { from: 2, to: 4 }, 6)))
+  _ = radio.gets(envelope_on([2, 1, 3], 1, :error(Link { from: 2, to: 4 }, 6, :dropped)))
   before = DiscoveryId { sender: 3, number: 0 }
   expect radio.handle(:crashed)
     == Output { notes: [:discovery(before, :cut_short), :packet(7, :lost_in_crash)] }
@@ -272,7 +275,10 @@ test "a crash forgets routes, searches, seen requests and breaks, but not the co
 test "a discovery warns of every break since the last one, and of each only once" {
   var radio = Radio(0, widest_radius: 8)
   other = Link { from: 2, to: 4 }
-  for link in [broken, other, broken] { _ = radio.gets(envelope_on([2, 1, 0], 1, :error(link, 7))) }
+  for link in [broken, other, broken] {
+    _ = radio.gets(envelope_on([2, 1, 0], 1, :error(link, 7, :dropped)))
+  }
+
   expect radio.handle(:send(8, 9)).requests[0].broken == [broken, other]
 }
 
@@ -321,7 +327,7 @@ test "a message renews nothing beyond a link that's still distrusted" {
   var radio = Radio(5, widest_radius: 8, lifetime: 10s)
   _ = radio.gets(envelope_on([7, 3, 9], 0))
   _ = radio.handle(:clock(4s))
-  _ = radio.gets(envelope_on([7, 3], 0, :error(broken, 6)))
+  _ = radio.gets(envelope_on([7, 3], 0, :error(broken, 6, :dropped)))
   _ = radio.gets(envelope_on([1, 2, 3, 9], 0))
   expect radio.routes_at(10s) == [[5, 7, 3], [5, 1, 2]]
 }
@@ -352,7 +358,7 @@ test "links that expired at different times are cut in that order, however late 
 test "expiry causes no distrust or warning, and ends no distrust" {
   var radio = Radio(5, widest_radius: 8, lifetime: 10s)
   _ = radio.gets(envelope_on([1, 2, 3, 9], 0))
-  _ = radio.gets(envelope_on([7, 8], 0, :error(broken, 6)))
+  _ = radio.gets(envelope_on([7, 8], 0, :error(broken, 6, :dropped)))
   expect radio.routes_at(10s).is_empty()
   expect radio.handle(:send(7, 9)).requests[0].broken.is_empty()
   _ = radio.gets(envelope_on([1, 2, 3, 9], 0))

@@ -58,7 +58,7 @@ fn describe_message(message: Message, history: History, names: Names) -> Text {
     :envelope(envelope) => "to {names.of(envelope.addressee())}: " + match envelope.body {
       :packet(packet) => "packet {packet + 1}, by {names.route(envelope.route)}"
       :reply(_, found) => "a reply with {names.route(found)}"
-      :error(broken, _) => "{names.link(broken)} is broken"
+      :error(broken, _, _) => "{names.link(broken)} is broken"
     }
   }
 }

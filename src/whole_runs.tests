@@ -3,7 +3,7 @@
 import random
 import ./helpers { route_of }
 import ./history { Entry, History, Journey, Tally, Transmission }
-import ./messages { Envelope, RequestId }
+import ./messages { Envelope, Fate, RequestId }
 import ./network
 import ./radio { Cause, Step }
 import ./route { Link, RadioId }
@@ -166,7 +166,7 @@ fn check_breaks(plan: Scenario, record: History) {
 }
 
 // What a relay owes: the next hop of an envelope that reaches it, or an error for a failed packet.
-fn owed_after(sent: Transmission) -> Envelope? {
+fn owed_after(sent: Transmission, record: History) -> Envelope? {
   :envelope(envelope) = sent.message else return none
   if sent.listeners.has(envelope.addressee()) {
     if envelope.addressee() == envelope.route.last() { return none }
@@ -177,14 +177,16 @@ fn owed_after(sent: Transmission) -> Envelope? {
   if envelope.hop == 0 { return none }
   way_back = route_of(envelope.route.radios[..envelope.hop + 1].reversed())
   broken = Link { from: sent.speaker, to: envelope.addressee() }
-  Envelope { route: way_back, hop: 0, body: :error(broken, packet) }
+  drop = Entry { time: sent.time, radio: sent.speaker, step: :no_substitute }
+  fate: Fate = if record.journeys[packet].entries.has(drop) { :dropped } else { :salvaged }
+  Envelope { route: way_back, hop: 0, body: :error(broken, packet, fate) }
 }
 
 // It's heard 10ms later, unless the relay crashes first.
 fn check_relays(plan: Scenario, record: History) {
   on_the_air = Set.of(record.trace.map(sent => (sent.time, sent.message)))
   for sent in record.trace {
-    owed = owed_after(sent) else continue
+    owed = owed_after(sent, record) else continue
     due = sent.time + 10ms
     relay = owed.speaker()
     has_crashed =
@@ -256,7 +258,7 @@ test "without crashes, each radio and each flood costs just what the trace shows
       }
       :envelope(envelope) => match envelope.body {
         :packet(_) => tally.packets += 1
-        :error(_, _) => tally.errors += 1
+        :error(_, _, _) => tally.errors += 1
         :reply(id, _) => {
           tally.replies += 1
           floods[id].replies += 1
