@@ -37,12 +37,18 @@ pub type History {
   pub readonly journeys: List<Journey>,  // by PacketId
   pub readonly discoveries: Map<DiscoveryId, Discovery>,
   pub readonly tallies: List<Tally>,  // by RadioId
+  pub readonly counts_resends: Bool,  // whether the user asked about resending
   pub snapshots: List<Snapshot> = [],
   pub trace: List<Transmission> = [],  // empty unless it was asked for
 }
 
-pub fn History.new(radio_count: Size) -> History {
-  History { journeys: [], discoveries: Map(), tallies: List.filled(radio_count, Tally {}) }
+pub fn History.new(radio_count: Size, counts_resends: Bool) -> History {
+  History {
+    journeys: [],
+    discoveries: Map(),
+    tallies: List.filled(radio_count, Tally {}),
+    counts_resends,
+  }
 }
 
 pub fn History.add_packet(edit self, now: Duration, from: RadioId, to: RadioId) -> PacketId {

@@ -62,6 +62,14 @@ test "a lifetime of 0 is a mistake on its line" with scenarios {
   })
 }
 
+test "a second `resends` line is a mistake" with scenarios {
+  input = "resends 10\nradio a 0 0\nradio b 100 0\nradio c 200 0\nresends 10\n"
+  stderr = "routes: line 5: the resends are already set\n"
+  with_tool(() => {
+    expect run_command("", input) == CommandResult { exit_code: 1, stderr }
+  })
+}
+
 test "shows the air and a radio's routes, before and after a break" with scenarios {
   input = chain + "at 2s show ann\nat 2s crash cat\nat 2s send ann cat\nat 3s show ann"
   trace = """

@@ -33,10 +33,13 @@ pub fn run(scenario: Scenario, keeps_trace: Bool = false) -> History {
   var network = Network {
     range: scenario.range,
     has_lifetime: scenario.lifetime is not none,
-    radios: List.filled_by(count, id => Radio(id, widest_radius: count - 1, scenario.lifetime)),
+    radios: List.filled_by(
+      count,
+      id => Radio(id, widest_radius: count - 1, scenario.lifetime, scenario.resends else 0),
+    ),
     tracks: scenario.stations.map(station => Track.still(station.position)),
     is_running: List.filled(count, true),
-    history: History(count),
+    history: History(count, counts_resends: scenario.resends is not none),
     keeps_trace,
   }
 

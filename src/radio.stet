@@ -26,6 +26,7 @@ pub type Step =
   | hop_broke(addressee: RadioId, cause: Cause)
   | salvaged(Route)
   | told_of_break(Link)
+  | resent(number: Size, allowed: Size)
   | delivered
   | no_route_found
   | no_substitute
@@ -47,13 +48,19 @@ pub data Output {
   notes: List<Note> = [],
 }
 
+// One of a sender's own packets, and how often it has been resent.
+data Outgoing { target: RadioId, resends: Size = 0 }
+
 pub type Radio {
   pub readonly id: RadioId,
   widest_radius: Size,
+  max_resends: Size,
   pub readonly cache: Cache = Cache(),
   expiry: Expiry,
   pub readonly seen: Set<RequestId> = Set(),
   searches: Map<RadioId, Search> = Map(),  // by target
+  // The packets that it has been given since it last crashed, if it may resend any.
+  outgoing: Map<PacketId, Outgoing> = Map(),
   // The links that have failed its packets since it last began a search.
   unannounced: List<Link> = [],
   // This alone outlasts a crash, as if in flash memory. If it started again from 0, relays would
@@ -64,10 +71,15 @@ pub type Radio {
   claim every route in @cache.routes { route.first() == @id }
 
 // `widest_radius` is the most hops that a route in this network could have.
-pub fn Radio.new(id: RadioId, widest_radius: Size, lifetime: Lifetime? = none) -> Radio {
+pub fn Radio.new(
+  id: RadioId,
+  widest_radius: Size,
+  lifetime: Lifetime? = none,
+  max_resends: Size = 0,
+) -> Radio {
   claim result.searches_only_for_strangers()
 
-  Radio { id, widest_radius, expiry: Expiry(lifetime) }
+  Radio { id, widest_radius, max_resends, expiry: Expiry(lifetime) }
 }
 
 // Whether it remembers no way to any radio that it's searching for.
@@ -391,7 +403,10 @@ pub fn Radio.handle(edit self, event: Event) -> Output {
 
   var out = Output {}
   match event {
-    :send(packet, target) => @send(packet, target, edit out)
+    :send(packet, target) => {
+      if @max_resends > 0 { @outgoing[packet] = Outgoing { target } }
+      @send(packet, target, edit out)
+    }
     :heard(message) => {
       match message {
         :request(request) => @hear_request(request, edit out)
@@ -399,6 +414,7 @@ pub fn Radio.handle(edit self, event: Event) -> Output {
       }
 
       @finish_searches(edit out)
+      if message is :envelope(envelope) { @resend(envelope, edit out) }
     }
     :hop_failed(envelope) => @recover(envelope, edit out)
     :hop_worked(link) => @expiry.renew(link)
@@ -473,6 +489,18 @@ fn Radio.send(edit self, packet: PacketId, target: RadioId, edit out: Output) {
   } else {
     @start_search(target, [packet], edit out)
   }
+}
+
+// Sends a packet again if this is word for its sender that it was dropped, and it has resends left.
+fn Radio.resend(edit self, envelope: Envelope, edit out: Output) {
+  :error(_, packet, :dropped) = envelope.body else return
+  if envelope.addressee() != @id or envelope.route.last() != @id { return }
+
+  Outgoing { target, resends } = @outgoing.get(packet) else return
+  if resends == @max_resends { return }
+  @outgoing[packet].resends += 1
+  out.notes.push(:packet(packet, :resent(resends + 1, @max_resends)))
+  @send(packet, target, edit out)
 }
 
 fn Radio.start_search(edit self, target: RadioId, packets: [PacketId], edit out: Output) {
@@ -687,6 +715,7 @@ fn Radio.crash(edit self, edit out: Output) {
   self = Radio {
     id: @id,
     widest_radius: @widest_radius,
+    max_resends: @max_resends,
     expiry: Expiry(@expiry.lifetime, @expiry.now),
     discoveries_started: @discoveries_started,
   }

@@ -364,3 +364,50 @@ test "expiry causes no distrust or warning, and ends no distrust" {
   _ = radio.gets(envelope_on([1, 2, 3, 9], 0))
   expect radio.routes_at(10s) == [[5, 1, 2]]
 }
+
+// It has sent packet 7 by 0 > 1 > 2 > 3 > 9.
+fn sender_with(max_resends: Size) -> Radio {
+  var radio = Radio(0, widest_radius: 8, max_resends: max_resends)
+  _ = radio.gets(envelope_on([1, 2, 3, 9], 0))
+  expect radio.handle(:send(7, 9)).envelopes == [envelope_on([0, 1, 2, 3, 9], 0)]
+  radio
+}
+
+fn word_that(fate: Fate, hop: Size = 1) -> Envelope {
+  envelope_on([2, 1, 0], hop, :error(broken, 7, fate))
+}
+
+test "a resend's discovery warns of the break" {
+  var radio = sender_with(max_resends: 2)
+  out = radio.gets(word_that(:dropped))
+  expect out.requests == [Request { ..request_by([0], radius: 1), broken: [broken] }]
+  expect out.notes[..2] == [:packet(7, :told_of_break(broken)), :packet(7, :resent(1, 2))]
+}
+
+test "a salvage, an overheard error and a packet from before a crash cause no resend" {
+  var radio = sender_with(max_resends: 2)
+  told = Output { notes: [:packet(7, :told_of_break(broken))] }
+  expect radio.gets(word_that(:salvaged)) == told
+  expect radio.gets(word_that(:dropped, hop: 0)) == Output {}
+  _ = radio.handle(:crashed)
+  expect radio.gets(word_that(:dropped)) == told
+}
+
+test "a failed first hop neither uses up a resend nor gives one back" {
+  var radio = sender_with(max_resends: 1)
+  for relay in [4, 5, 6, 8] { _ = radio.gets(envelope_on([relay, 9], 0)) }
+  _ = radio.handle(:hop_failed(envelope_on([0, 8, 9], 0)))
+  resent = radio.gets(word_that(:dropped)).envelopes
+  expect resent == [envelope_on([0, 6, 9], 0)]
+  expect radio.handle(:hop_failed(resent[0])).envelopes == [envelope_on([0, 5, 9], 0)]
+  expect radio.gets(word_that(:dropped)).envelopes.is_empty()
+}
+
+test "packets that an error's route releases leave before the one that's resent" {
+  var radio = Radio(0, widest_radius: 8, max_resends: 1)
+  _ = radio.gets(envelope_on([4, 9], 0))
+  _ = radio.handle(:send(7, 9))
+  _ = radio.handle(:send(8, 2))
+  expect radio.gets(word_that(:dropped)).envelopes.map(sent => sent.body)
+    == [:packet(8), :packet(7)]
+}

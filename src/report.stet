@@ -33,7 +33,9 @@ pub fn report(history: History, names: Names) -> Text {
 
   for snapshot in history.snapshots { sections.push(snapshot_section(snapshot, names)) }
   sections.push(tally_table(history.tallies, names))
-  sections.push(summary(history))
+  sections.push(
+    summary(history) + if history.counts_resends { resend_summary(history) } else { "" }
+  )
   sections.join("\n")
 }
 
@@ -76,7 +78,8 @@ fn journey_section(packet: PacketId, history: History, names: Names) -> Text {
 
 fn outcome(journey: Journey) -> Text {
   if journey.entries.first_where(entry => entry.step is :delivered) is some(arrival) {
-    hops = journey.entries.count(entry => entry.step is :relayed | :delivered)
+    last_try = journey.entries.find_last_where(entry => entry.step is :resent(_, _)) else 0
+    hops = journey.entries[last_try..].count(entry => entry.step is :relayed | :delivered)
     "delivered in {arrival.time - journey.start}, over {hops.with_noun("hop", "hops")}"
   } else {
     "not delivered"
@@ -99,6 +102,7 @@ fn describe_step(entry: Entry, history: History, names: Names) -> Text {
     }
     :salvaged(route) => "{radio} salvages it, by {names.route(route)}"
     :told_of_break(link) => "{radio} hears that {names.link(link)} is broken"
+    :resent(number, allowed) => "{radio} tries again: resend {number} of {allowed}"
     :delivered => "{radio} receives it"
     :no_route_found => "{radio} drops it: no route was found"
     :no_substitute => "{radio} drops it: it knows no substitute route"
@@ -144,9 +148,12 @@ fn tally_table(tallies: [Tally], names: Names) -> Text {
   unicode.format_table(rows, [:left, :right, :right, :right, :right])
 }
 
+fn is_delivered(journey: Journey) -> Bool { journey.entries.any(entry => entry.step is :delivered) }
+
+fn is_resent(journey: Journey) -> Bool { journey.entries.any(entry => entry.step is :resent(_, _)) }
+
 fn summary(history: History) -> Text {
-  delivered =
-    history.journeys.count(journey => journey.entries.any(entry => entry.step is :delivered))
+  delivered = history.journeys.count(is_delivered)
   carrying = history.tallies.sum(tally => tally.packets)
   finding = history.tallies.sum(tally => tally.requests + tally.replies)
   errors = history.tallies.sum(tally => tally.errors)
@@ -155,6 +162,12 @@ fn summary(history: History) -> Text {
     Carrying packets took {transmissions(carrying)}, discovery {finding.with_commas()}, and reporting breaks {errors.with_commas()}.
 
     """
+}
+
+fn resend_summary(history: History) -> Text {
+  resent = history.journeys.count(is_resent)
+  saved = history.journeys.count(journey => is_resent(journey) and is_delivered(journey))
+  "Resending saved {saved.with_commas()} of {resent.with_noun("packet", "packets")}.\n"
 }
 
 fn transmissions(count: Int) -> Text { count.with_noun("transmission", "transmissions") }

@@ -216,3 +216,165 @@ test "a link expires one lifetime after its last renewal, before that instant's 
 
     """
 }
+
+test "a dropped packet is resent, but not a salvaged one, or one whose search gives up" {
+  text = """
+    resends 2
+    radio ann 0 0
+    radio bob 100 0
+    radio cat 170 60
+    radio dan 240 0
+    radio eve 170 -60
+    at 1s send ann dan
+    at 3s move eve 170 -300
+    at 5s send ann dan
+    at 7s crash cat
+    at 8s send ann dan
+    at 8005ms send ann dan
+    at 9s restart cat
+    at 20s crash dan
+    at 21s send ann dan
+    """
+  expect report_of(text) == """
+    Packet 1, ann to dan: delivered in 170ms, over 3 hops
+       1.000s  ann has no route, and waits for discovery 1
+       1.140s  ann sends it by ann > bob > cat > dan
+       1.150s  bob relays it
+       1.160s  cat relays it
+       1.170s  dan receives it
+
+    Packet 2, ann to dan: delivered in 40ms, over 3 hops
+       5.000s  ann sends it by ann > bob > eve > dan
+       5.010s  bob relays it
+       5.020s  the hop bob > eve breaks: eve is out of range
+       5.020s  bob salvages it, by ann > bob > cat > dan
+       5.030s  ann hears that bob > eve is broken
+       5.030s  cat relays it
+       5.040s  dan receives it
+
+    Packet 3, ann to dan: delivered in 1.29s, over 3 hops
+       8.000s  ann sends it by ann > bob > cat > dan
+       8.010s  bob relays it
+       8.020s  the hop bob > cat breaks: cat is down
+       8.020s  bob drops it: it knows no substitute route
+       8.030s  ann hears that bob > cat is broken
+       8.030s  ann tries again: resend 1 of 2
+       8.030s  ann has no route, and waits for discovery 2
+       9.260s  ann sends it by ann > bob > cat > dan
+       9.270s  bob relays it
+       9.280s  cat relays it
+       9.290s  dan receives it
+
+    Packet 4, ann to dan: delivered in 1.285s, over 3 hops
+       8.005s  ann sends it by ann > bob > cat > dan
+       8.015s  bob relays it
+       8.025s  the hop bob > cat breaks: cat is down
+       8.025s  bob drops it: it knows no substitute route
+       8.035s  ann hears that bob > cat is broken
+       8.035s  ann tries again: resend 1 of 2
+       8.035s  ann has no route, and waits for discovery 2
+       9.260s  ann sends it by ann > bob > cat > dan
+       9.270s  bob relays it
+       9.280s  cat relays it
+       9.290s  dan receives it
+
+    Packet 5, ann to dan: not delivered
+      21.000s  ann sends it by ann > bob > cat > dan
+      21.010s  bob relays it
+      21.020s  cat relays it
+      21.030s  the hop cat > dan breaks: dan is down
+      21.030s  cat drops it: it knows no substitute route
+      21.050s  ann hears that cat > dan is broken
+      21.050s  ann tries again: resend 1 of 2
+      21.050s  ann has no route, and waits for discovery 3
+      28.490s  ann drops it: no route was found
+
+    Discovery 1, ann for dan: found ann > bob > cat > dan in 140ms, at a cost of 13 transmissions
+       1.000s  radius 1: 1 for the request, 0 for replies
+       1.030s  radius 2: 2 for the request, 0 for replies
+       1.080s  radius 4: 4 for the request, 6 for replies
+
+    Discovery 2, ann for dan: found ann > bob > cat > dan in 1.23s, at a cost of 11 transmissions
+       8.030s  radius 1: 1 for the request, 0 for replies
+       8.060s  radius 2: 2 for the request, 0 for replies
+       8.110s  radius 4: 2 for the request, 0 for replies
+       9.200s  radius 4: 3 for the request, 3 for replies
+
+    Discovery 3, ann for dan: gave up after 7.44s, at a cost of 15 transmissions
+      21.050s  radius 1: 1 for the request, 0 for replies
+      21.080s  radius 2: 2 for the request, 0 for replies
+      21.130s  radius 4: 3 for the request, 0 for replies
+      22.220s  radius 4: 3 for the request, 0 for replies
+      24.310s  radius 4: 3 for the request, 0 for replies
+      28.400s  radius 4: 3 for the request, 0 for replies
+
+    Transmissions  packets  requests  replies  errors
+      ann                7        13        0       0
+      bob                8        10        3       4
+      cat                5         6        2       1
+      dan                0         0        3       0
+      eve                0         1        1       0
+
+    Delivered 4 of 5 packets.
+    Carrying packets took 20 transmissions, discovery 39, and reporting breaks 5.
+    Resending saved 2 of 3 packets.
+
+    """
+}
+
+test "a resend takes a remembered route, and the last one isn't followed by another" {
+  text = """
+    resends 1
+    radio a 0 0
+    radio b 70 60
+    radio c 70 -60
+    radio d 140 0
+    at 0s send a d
+    at 1s move d -90 0
+    at 2s send a d
+    at 3s send a d
+    """
+  expect report_of(text) == """
+    Packet 1, a to d: delivered in 90ms, over 2 hops
+       0.000s  a has no route, and waits for discovery 1
+       0.070s  a sends it by a > b > d
+       0.080s  b relays it
+       0.090s  d receives it
+
+    Packet 2, a to d: not delivered
+       2.000s  a sends it by a > c > d
+       2.010s  c relays it
+       2.020s  the hop c > d breaks: d is out of range
+       2.020s  c drops it: it knows no substitute route
+       2.030s  a hears that c > d is broken
+       2.030s  a tries again: resend 1 of 1
+       2.030s  a sends it by a > b > d
+       2.040s  b relays it
+       2.050s  the hop b > d breaks: d is out of range
+       2.050s  b drops it: it knows no substitute route
+       2.060s  a hears that b > d is broken
+
+    Packet 3, a to d: delivered in 30ms, over 1 hop
+       3.000s  a has no route, and waits for discovery 2
+       3.020s  a sends it by a > d
+       3.030s  d receives it
+
+    Discovery 1, a for d: found a > b > d in 70ms, at a cost of 8 transmissions
+       0.000s  radius 1: 1 for the request, 0 for replies
+       0.030s  radius 2: 3 for the request, 4 for replies
+
+    Discovery 2, a for d: found a > d in 20ms, at a cost of 2 transmissions
+       3.000s  radius 1: 1 for the request, 1 for replies
+
+    Transmissions  packets  requests  replies  errors
+      a                  4         3        0       0
+      b                  2         1        1       1
+      c                  1         1        1       1
+      d                  0         0        3       0
+
+    Delivered 2 of 3 packets.
+    Carrying packets took 7 transmissions, discovery 10, and reporting breaks 2.
+    Resending saved 0 of 1 packet.
+
+    """
+}

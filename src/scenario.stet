@@ -17,9 +17,12 @@ pub data Cue { time: Duration, action: Action }
 
 spec fn packets_in(cues: [Cue]) -> Int { cues.count(cue => cue.action is :send(_, _)) }
 
+pub type Resends = Int where 0 <= it <= 10
+
 pub data Scenario {
   range: Range,
   lifetime: Lifetime? = none,
+  resends: Resends? = none,
   stations: List<Station>,  // by RadioId
   cues: List<Cue>,          // in order of time, and then as they were written
 }
@@ -35,6 +38,8 @@ pub type Problem =
   | repeated_range
   | bad_lifetime
   | repeated_lifetime
+  | bad_resends
+  | repeated_resends
   | bad_time(Text)
   | bad_repetition
   | sent_to_itself
@@ -56,6 +61,8 @@ pub fn Problem.message(self) -> Text {
     :repeated_range => "the range is already set"
     :bad_lifetime => "expected `lifetime TIME`, with a time above 0"
     :repeated_lifetime => "the lifetime is already set"
+    :bad_resends => "expected `resends COUNT`, with a whole number from 0 to 10"
+    :repeated_resends => "the resends are already set"
     :bad_time(word) => "`{word}` isn't a time such as 250ms or 1.5s, from 0 to a billion seconds"
     :bad_repetition => "`every` needs a time above 0, and `until` one that isn't before the start"
     :sent_to_itself => "a radio can't send to itself"
@@ -75,6 +82,7 @@ type Seconds = Decimal(3)
 type Draft {
   range: Range? = none,
   lifetime: Lifetime? = none,
+  resends: Resends? = none,
   stations: List<Station> = [],
   ids: Map<Text, RadioId> = Map(),
   cues: List<Cue> = [],
@@ -96,6 +104,7 @@ pub fn parse(text: Str) -> Scenario {
   Scenario {
     range: draft.range else default_range,
     lifetime: draft.lifetime,
+    resends: draft.resends,
     stations: draft.stations,
     cues: draft.cues.sorted_by(cue => cue.time),
   }
@@ -111,6 +120,10 @@ fn Draft.add_line(edit self, words: [Str]) {
     ["lifetime", ..] => {
       if @lifetime is not none { fail Problem.repeated_lifetime }
       @lifetime = parse_lifetime(words[1..])
+    }
+    ["resends", ..] => {
+      if @resends is not none { fail Problem.repeated_resends }
+      @resends = parse_resends(words[1..])
     }
     ["radio", name, x, y] => {
       if not name.bytes.all(byte => name_bytes.has(byte)) { fail Problem.bad_name(name) }
@@ -181,6 +194,12 @@ fn parse_range(word: Str) -> Range {
 fn parse_lifetime(words: [Str]) -> Lifetime {
   [time] = words else fail Problem.bad_lifetime
   Lifetime.of(parse_time(time)) else fail Problem.bad_lifetime
+}
+
+fn parse_resends(words: [Str]) -> Resends {
+  [word] = words else fail Problem.bad_resends
+  count = word.to_int() else fail Problem.bad_resends
+  Resends.of(count) else fail Problem.bad_resends
 }
 
 fn parse_point(x: Str, y: Str) -> Point { Point { x: parse_coordinate(x), y: parse_coordinate(y) } }

@@ -61,6 +61,13 @@ test "a lifetime is one time above 0, and may come once, anywhere" {
   expect complaint_about("lifetime 1s\nlifetime 1s") == "line 4: the lifetime is already set"
 }
 
+test "the resends are one whole number from 0 to 10, and may come once, anywhere" {
+  expect parse("resends 0\n{two_radios}").resends == 0
+  expect parse("{two_radios}at 1s show ann\nresends 10").resends == 10
+  expect problem_in("resends {each("-1", "11", "1.0", "3s", "", "1 2")}") == :bad_resends
+  expect complaint_about("resends 0\nresends 0") == "line 4: the resends are already set"
+}
+
 test "a time needs a unit, and has to be whole milliseconds within the limit" {
   time = each("1", "s", "-1s", "0.0005s", "1.5ms", "1000000000.001s", "99999999999999999999s")
   expect problem_in("at {time} send ann bob") == :bad_time(time)
