@@ -378,3 +378,205 @@ test "a resend takes a remembered route, and the last one isn't followed by anot
 
     """
 }
+
+test "traffic keeps a route alive, and `resends 0` still gets its last line" {
+  text = """
+    radio a 0 0
+    radio b 100 0
+    radio c 200 0
+    at 0s send a c every 900ms until 2700ms
+    at 4s send a c
+    lifetime 1s
+    resends 0
+    """
+  expect report_of(text) == """
+    Packet 1, a to c: delivered in 90ms, over 2 hops
+       0.000s  a has no route, and waits for discovery 1
+       0.070s  a sends it by a > b > c
+       0.080s  b relays it
+       0.090s  c receives it
+
+    Packet 2, a to c: delivered in 20ms, over 2 hops
+       0.900s  a sends it by a > b > c
+       0.910s  b relays it
+       0.920s  c receives it
+
+    Packet 3, a to c: delivered in 20ms, over 2 hops
+       1.800s  a sends it by a > b > c
+       1.810s  b relays it
+       1.820s  c receives it
+
+    Packet 4, a to c: delivered in 20ms, over 2 hops
+       2.700s  a sends it by a > b > c
+       2.710s  b relays it
+       2.720s  c receives it
+
+    Packet 5, a to c: delivered in 90ms, over 2 hops
+       4.000s  a has no route, and waits for discovery 2
+       4.070s  a sends it by a > b > c
+       4.080s  b relays it
+       4.090s  c receives it
+
+    Discovery 1, a for c: found a > b > c in 70ms, at a cost of 5 transmissions
+       0.000s  radius 1: 1 for the request, 0 for replies
+       0.030s  radius 2: 2 for the request, 2 for replies
+
+    Discovery 2, a for c: found a > b > c in 70ms, at a cost of 5 transmissions
+       4.000s  radius 1: 1 for the request, 0 for replies
+       4.030s  radius 2: 2 for the request, 2 for replies
+
+    Transmissions  packets  requests  replies  errors
+      a                  5         4        0       0
+      b                  5         2        2       0
+      c                  0         0        2       0
+
+    Delivered 5 of 5 packets.
+    Carrying packets took 10 transmissions, discovery 10, and reporting breaks 0.
+    Resending saved 0 of 0 packets.
+
+    """
+}
+
+test "a sender doesn't resend after its own crash, or if the error is lost" {
+  text = """
+    resends 3
+    radio a 0 0
+    radio b 100 0
+    radio c 200 0
+    at 0s send a c
+    at 1s crash c
+    at 2s send a c
+    at 2015ms restart a
+    at 3s restart c
+    at 4s send a c
+    at 5s crash c
+    at 6s send a c
+    at 6025ms move a -50 0
+    """
+  expect report_of(text) == """
+    Packet 1, a to c: delivered in 90ms, over 2 hops
+       0.000s  a has no route, and waits for discovery 1
+       0.070s  a sends it by a > b > c
+       0.080s  b relays it
+       0.090s  c receives it
+
+    Packet 2, a to c: not delivered
+       2.000s  a sends it by a > b > c
+       2.010s  b relays it
+       2.020s  the hop b > c breaks: c is down
+       2.020s  b drops it: it knows no substitute route
+       2.030s  a hears that b > c is broken
+
+    Packet 3, a to c: delivered in 90ms, over 2 hops
+       4.000s  a has no route, and waits for discovery 2
+       4.070s  a sends it by a > b > c
+       4.080s  b relays it
+       4.090s  c receives it
+
+    Packet 4, a to c: not delivered
+       6.000s  a sends it by a > b > c
+       6.010s  b relays it
+       6.020s  the hop b > c breaks: c is down
+       6.020s  b drops it: it knows no substitute route
+
+    Discovery 1, a for c: found a > b > c in 70ms, at a cost of 5 transmissions
+       0.000s  radius 1: 1 for the request, 0 for replies
+       0.030s  radius 2: 2 for the request, 2 for replies
+
+    Discovery 2, a for c: found a > b > c in 70ms, at a cost of 5 transmissions
+       4.000s  radius 1: 1 for the request, 0 for replies
+       4.030s  radius 2: 2 for the request, 2 for replies
+
+    Transmissions  packets  requests  replies  errors
+      a                  4         4        0       0
+      b                  4         2        2       2
+      c                  0         0        2       0
+
+    Delivered 2 of 4 packets.
+    Carrying packets took 8 transmissions, discovery 10, and reporting breaks 2.
+    Resending saved 0 of 0 packets.
+
+    """
+}
+
+test "a lifetime and resends work together, and the trace's words don't change" {
+  text = """
+    lifetime 5s
+    resends 1
+    radio a 0 0
+    radio b 100 0
+    radio c 200 0
+    at 0s send a c
+    at 1s move c -100 0
+    at 2s send a c
+    at 3s move c 200 0
+    at 8s send a c
+    """
+  expect report_of(text, keeps_trace: true) == """
+    On the air
+       0.010s  a asks for c: discovery 1, radius 1, path a; heard by b
+       0.040s  a asks for c: discovery 1, radius 2, path a; heard by b
+       0.050s  b asks for c: discovery 1, radius 2, path a > b; heard by a, c
+       0.060s  c to b: a reply with a > b > c; heard by b
+       0.070s  b to a: a reply with a > b > c; heard by a, c
+       0.080s  a to b: packet 1, by a > b > c; heard by b
+       0.090s  b to c: packet 1, by a > b > c; heard by a, c
+       2.010s  a to b: packet 2, by a > b > c; heard by b, c
+       2.020s  b to c: packet 2, by a > b > c; heard by a
+       2.030s  b to a: b > c is broken; heard by a
+       2.040s  a asks for c: discovery 2, radius 1, path a; heard by b, c
+       2.050s  c to a: a reply with a > c; heard by a
+       2.060s  a to c: packet 2, by a > c; heard by b, c
+       8.010s  a asks for c: discovery 3, radius 1, path a; heard by b
+       8.040s  a asks for c: discovery 3, radius 2, path a; heard by b
+       8.050s  b asks for c: discovery 3, radius 2, path a > b; heard by a, c
+       8.060s  c to b: a reply with a > b > c; heard by b
+       8.070s  b to a: a reply with a > b > c; heard by a, c
+       8.080s  a to b: packet 3, by a > b > c; heard by b
+       8.090s  b to c: packet 3, by a > b > c; heard by a, c
+
+    Packet 1, a to c: delivered in 90ms, over 2 hops
+       0.000s  a has no route, and waits for discovery 1
+       0.070s  a sends it by a > b > c
+       0.080s  b relays it
+       0.090s  c receives it
+
+    Packet 2, a to c: delivered in 60ms, over 1 hop
+       2.000s  a sends it by a > b > c
+       2.010s  b relays it
+       2.020s  the hop b > c breaks: c is out of range
+       2.020s  b drops it: it knows no substitute route
+       2.030s  a hears that b > c is broken
+       2.030s  a tries again: resend 1 of 1
+       2.030s  a has no route, and waits for discovery 2
+       2.050s  a sends it by a > c
+       2.060s  c receives it
+
+    Packet 3, a to c: delivered in 90ms, over 2 hops
+       8.000s  a has no route, and waits for discovery 3
+       8.070s  a sends it by a > b > c
+       8.080s  b relays it
+       8.090s  c receives it
+
+    Discovery 1, a for c: found a > b > c in 70ms, at a cost of 5 transmissions
+       0.000s  radius 1: 1 for the request, 0 for replies
+       0.030s  radius 2: 2 for the request, 2 for replies
+
+    Discovery 2, a for c: found a > c in 20ms, at a cost of 2 transmissions
+       2.030s  radius 1: 1 for the request, 1 for replies
+
+    Discovery 3, a for c: found a > b > c in 70ms, at a cost of 5 transmissions
+       8.000s  radius 1: 1 for the request, 0 for replies
+       8.030s  radius 2: 2 for the request, 2 for replies
+
+    Transmissions  packets  requests  replies  errors
+      a                  4         5        0       0
+      b                  3         2        2       1
+      c                  0         0        3       0
+
+    Delivered 3 of 3 packets.
+    Carrying packets took 7 transmissions, discovery 12, and reporting breaks 1.
+    Resending saved 1 of 1 packet.
+
+    """
+}
