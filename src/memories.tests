@@ -6,7 +6,7 @@ import ./network
 import ./radio { Step }
 import ./route { Link, RadioId }
 import ./scenario { Cue, Scenario }
-import ./whole_runs { random_scenario, with_lifetime }
+import ./whole_runs { random_scenario, with_lifetime, with_resends }
 
 // The radios from the one that remembers it to some other. Every beginning is spelled out.
 type Way = List<RadioId>
@@ -155,6 +155,13 @@ fn ways_in(snapshot: Snapshot) -> Set<Way> {
   ways
 }
 
+// Whether a resend is due is checked in src/whole_runs.tests.
+fn Model.resent_on(self, sent: Transmission, listener: RadioId) -> PacketId? {
+  :envelope(Envelope { body: :error(_, packet, :dropped), .. }) = sent.message else return none
+  is_resent = @steps_at(packet, sent.time).any(step => step is :resent(_, _))
+  if is_resent and listener == @record.journeys[packet].from { packet } else { none }
+}
+
 fn Model.carry(edit self, sent: Transmission) {
   route = match sent.message {
     :request(request) => request.path
@@ -172,6 +179,7 @@ fn Model.carry(edit self, sent: Transmission) {
       if mind.ways.has(way) { mind.renew(way[way.size - 2], way[way.size - 1], sent.time) }
     }
 
+    if @resent_on(sent, listener) is some(packet) { @minds[listener].waiting.push(packet) }
     @release(listener, sent.time)
   }
 
@@ -266,4 +274,8 @@ test "radios remember what they've heard but for the breaks, and use the best of
 
 test "with a lifetime, they remember each link just that long after its last renewal" (seed: u32) {
   check_memories(with_lifetime(random_scenario(seed), seed))
+}
+
+test "a resent packet leaves as a new one would" (seed: u32) {
+  check_memories(with_resends(random_scenario(seed), seed))
 }

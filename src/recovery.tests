@@ -74,3 +74,10 @@ test "once the network is still, steady streams get through wherever a chain lea
 test "they recover with a lifetime too" (seed: u32, choice: u8) {
   check_recovery(seed, "lifetime {["1ms", "45ms", "2s", "21s"][choice % 4]}")
 }
+
+test "they recover with resends too, alone or with a lifetime" (seed: u32, choice: u8) {
+  check_recovery(
+    seed,
+    "resends {1 + choice % 10}\n{["", "lifetime 45ms", "lifetime 21s"][choice % 3]}",
+  )
+}

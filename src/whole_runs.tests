@@ -39,6 +39,12 @@ pub fn with_lifetime(plan: Scenario, seed: u32) -> Scenario {
   Scenario { ..plan, lifetime: 5ms * (1 + rng.below(longest)) }
 }
 
+// With few resends, so that packets use them up, and half of the time with a lifetime too.
+pub fn with_resends(plan: Scenario, seed: u32) -> Scenario {
+  timed = if seed % 2 == 0 { plan } else { with_lifetime(plan, seed) }
+  Scenario { ..timed, resends: 1 + Int(seed % 3) }
+}
+
 // One coordinate's latest move, in milliseconds. This is worked out apart from src/field.stet.
 data Walk { from: Int, to: Int, start: Int = 0, length: Int = 0 }
 
@@ -105,29 +111,64 @@ fn check_air(plan: Scenario, record: History) {
   }
 }
 
-fn check_journey(packet: Int, journey: Journey, record: History) {
-  var visited: List<RadioId> = [journey.from]
+// Whether the packet's sender crashed after it was given the packet, and by this time.
+fn has_forgotten(plan: Scenario, packet: Int, sender: RadioId, time: Duration) -> Bool {
+  var given = 0
+  for cue in plan.cues {
+    if cue.time > time { break }
+    if cue.action is :send(_, _) { given += 1 }
+    if given > packet and cue.action is :crash(id) | :restart(id) and id == sender { return true }
+  }
+
+  false
+}
+
+fn check_journey(plan: Scenario, packet: Int, journey: Journey, record: History) {
+  allowed = plan.resends else 0
+  var visited: List<RadioId> = [journey.from]  // on this try
+  var receivers = List<RadioId>(), droppers = List<RadioId>(), resends = List<Entry>()
   for sent in record.trace {
     :envelope(envelope) = sent.message else continue
+    if envelope.body is :error(_, about, :dropped)
+        and about == packet
+        and envelope.addressee() == journey.from
+        and sent.listeners.has(journey.from)
+        and resends.size < allowed
+        and not has_forgotten(plan, packet, journey.from, sent.time) {
+      step = Step.resent(resends.size + 1, allowed)
+      resends.push(Entry { time: sent.time, radio: journey.from, step })
+      droppers.push(envelope.route.first())
+      expect visited == envelope.route.radios.reversed()
+      visited.truncate(1)
+    }
+
     if envelope.body != :packet(packet) { continue }
     expect sent.speaker == visited.last()
     expect envelope.route.radios.starts_with(visited) and envelope.route.last() == journey.to
     if sent.listeners.has(envelope.addressee()) {
       expect not visited.has(envelope.addressee())
       visited.push(envelope.addressee())
+      receivers.push(envelope.addressee())
     }
   }
 
-  receivers = journey.entries.filter(entry => entry.step is :relayed | :delivered)
-  expect receivers.map(entry => entry.radio) == visited[1..]
+  arrivals = journey.entries.filter(entry => entry.step is :relayed | :delivered)
+  expect arrivals.map(entry => entry.radio) == receivers
+  expect receivers.count(radio => radio == journey.to) <= 1
+  expect journey.entries.filter(entry => entry.step is :resent(_, _)) == resends
 
   endings = journey.entries.filter(
     entry => entry.step is :delivered | :no_route_found | :no_substitute | :lost_in_crash
       | :sender_is_down
   )
-  expect endings.size == 1
-  expect endings[0].radio == visited.last()
-  expect (endings[0].step is :delivered) == (visited.last() == journey.to)
+
+  // Each try ends once, and all but the last are dropped before the next begins.
+  expect endings.map(entry => entry.radio) == droppers + visited.last_items(1)
+  for index, resend in resends {
+    expect endings[index].step is :no_substitute and endings[index].time < resend.time
+  }
+
+  expect (endings[resends.size].step is :delivered) == (visited.last() == journey.to)
 }
 
 // Every transmission belongs to a packet or a discovery, and a discovery is for a waiting packet.
@@ -199,7 +240,7 @@ fn checked_run(plan: Scenario) -> History {
   record = network.run(plan, keeps_trace: true)
   expect record.journeys.size == plan.cues.count(cue => cue.action is :send(_, _))
   check_air(plan, record)
-  for packet, journey in record.journeys { check_journey(packet, journey, record) }
+  for packet, journey in record.journeys { check_journey(plan, packet, journey, record) }
   check_breaks(plan, record)
   check_relays(plan, record)
   check_costs(record)
@@ -212,6 +253,21 @@ test "the rules hold whatever moves or crashes" (seed: u32) {
 
 test "the rules hold when links expire too" (seed: u32) {
   _ = checked_run(with_lifetime(random_scenario(seed), seed))
+}
+
+test "the rules hold when packets are resent too" (seed: u32) {
+  _ = checked_run(with_resends(random_scenario(seed), seed))
+}
+
+test "runs with resends have packets that are saved, and ones that are resent twice" {
+  var journeys = List<Journey>()
+  for seed in 0..30 {
+    journeys.append(checked_run(with_resends(random_scenario(u32(seed)), u32(seed))).journeys)
+  }
+
+  steps = journeys.map(journey => journey.entries.map(entry => entry.step))
+  expect steps.any(taken => taken.has(:resent(1, 1)) and taken.has(:delivered))
+  expect steps.any(taken => taken.any(step => step is :resent(2, _)))
 }
 
 test "such runs have salvages, crashes and every way to end" {
