@@ -1,5 +1,5 @@
 // The routes that one radio remembers, and the links that it takes to be broken.
-import ./route { Link, LinkKey, RadioId, Route, crosses }
+import ./route { Link, LinkKey, RadioId, Route, crosses, crosses_any }
 
 type Belief = works | broken
 
@@ -100,9 +100,29 @@ pub fn Cache.cut(edit self, link: Link) {
 // Shortens every route that crosses one of the links. Unlike a cut, this doesn't hold the links to
 // be broken, and what's left of a route keeps its age.
 pub fn Cache.forget(edit self, links: Set<LinkKey>) {
+  claim every way: List<RadioId> {
+    @knows(way) == ((old self).knows(way) and not crosses_any(way, links))
+  }
+
+  claim every known in @routes {
+    any was in old @routes { known.radios.is_prefix_of(was.radios) }
+  }
+
+  claim every link: Link { @distrusts(link) == (old self).distrusts(link) }
+
   // From the oldest on, so that of two that become the same, the newer stays.
   var position: Size = 0
   while position < @routes.size {
+    invariant position <= @routes.size
+    invariant every done in 0..position { not crosses_any(@routes[done].radios, links) }
+    invariant every known in @routes {
+      any was in old @routes { known.radios.is_prefix_of(was.radios) }
+    }
+
+    invariant every way: List<RadioId> {
+      if (old self).knows(way) and not crosses_any(way, links) { @knows(way) }
+    }
+
     if @routes[position].before_any(links) is some(stump) {
       @routes.remove(position)
       if stump.hops() == 0 or @routes.any(known => known.starts_with(stump)) { continue }

@@ -1,5 +1,5 @@
 // When each link that one radio remembers will expire.
-import ./route { Link, LinkKey }
+import ./route { Link, LinkKey, RadioId }
 
 pub type Lifetime = Duration where it > 0s
 
@@ -10,6 +10,18 @@ pub type Expiry {
   // nothing expires before this, which spares most searches of the deadlines
   quiet_until: Duration,
 }
+  claim every _, deadline in @deadlines { @lifetime is not none and @quiet_until <= deadline }
+
+pub spec fn Expiry.deadline(self, key: LinkKey) -> Duration? { @deadlines.get(key) }
+
+pub spec fn Expiry.is_due(self, key: LinkKey, time: Duration) -> Bool {
+  @deadline(key) is some(deadline) and deadline <= time
+}
+
+// Whether one of the way's links expires by then.
+pub spec fn Expiry.cuts(self, way: [RadioId], time: Duration) -> Bool {
+  (any i in 1..way.size { @is_due(Link { from: way[i - 1], to: way[i] }.key(), time) })
+}
 
 pub fn Expiry.new(lifetime: Lifetime?, now: Duration = 0s) -> Expiry {
   Expiry { lifetime, now, deadlines: Map(), quiet_until: now }
@@ -18,11 +30,26 @@ pub fn Expiry.new(lifetime: Lifetime?, now: Duration = 0s) -> Expiry {
 pub fn Expiry.renew(edit self, link: Link) {
   lifetime = @lifetime else return
   @deadlines[link.key()] = @now + lifetime
+  @quiet_until = min(@quiet_until, @now + lifetime)
 }
 
 // Moves on toward a time. If links expire by then, it stops at the first instant that any do, and
 // returns those.
 pub fn Expiry.advance(edit self, time: Duration) -> Set<LinkKey>? {
+  claim @lifetime == old @lifetime
+  claim every key: LinkKey {
+    if result is some(expired) and expired.has(key) {
+      (old self).is_due(key, time) and @deadline(key) is none
+    } else {
+      @deadline(key) == (old self).deadline(key)
+    }
+  }
+
+  claim if result is none and @lifetime is not none { @now == time }
+  claim if result is none {
+    every key: LinkKey { not @is_due(key, time) }
+  }
+
   lifetime = @lifetime else return none
   if @quiet_until <= time {
     @quiet_until = time + lifetime
@@ -32,12 +59,9 @@ pub fn Expiry.advance(edit self, time: Duration) -> Set<LinkKey>? {
   @now = min(time, @quiet_until)
   if time < @quiet_until { return none }
 
-  var expired = Set<LinkKey>()
-  for key, deadline in @deadlines {
-    if deadline == @now { expired.add(key) }
-  }
-
-  for key in expired { @deadlines.swap_remove(key) }
+  now = @now
+  expired = Set.of(@deadlines.filter((_, deadline) => deadline == now).keys())
+  @deadlines.retain((_, deadline) => deadline != now)
   expired
 }
 

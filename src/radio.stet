@@ -3,7 +3,7 @@
 import ./cache { Cache, finishes }
 import ./expiry { Expiry, Lifetime }
 import ./messages { Body, DiscoveryId, Envelope, Fate, Message, PacketId, Request, RequestId }
-import ./route { Link, RadioId, Route, crosses }
+import ./route { Link, LinkKey, RadioId, Route, crosses }
 import ./search { Search }
 
 pub type Event =
@@ -152,7 +152,7 @@ spec fn fails_own_packet(event: Event, link: Link, sender: RadioId) -> Bool {
 
 // The first request of a discovery that the event has made the radio begin.
 spec fn opening_request(event: Event, out: Output) -> Request? {
-  if event is not :heard(_) and out.requests is [request] and request.id.attempt == 0 {
+  if event is not :heard(:request(_)) and out.requests is [request] and request.id.attempt == 0 {
     request
   } else {
     none
@@ -181,6 +181,17 @@ spec fn hands_over(event: Event, packet: PacketId, target: RadioId) -> Bool {
       failed.hop == 0 and failed.body == :packet(packet) and failed.route.last() == target
     :heard(_) | :hop_worked(_) | :woke(_) | :clock(_) | :crashed => false
   }
+}
+
+// Whether the event tells a sender that a relay has dropped a packet which has resends left.
+spec fn Radio.owes_resend(self, event: Event, packet: PacketId) -> Bool {
+  event is :heard(:envelope(heard))
+    and heard.body is :error(_, about, :dropped)
+    and about == packet
+    and heard.addressee() == @id
+    and heard.route.last() == @id
+    and @outgoing.get(packet) is some(outgoing)
+    and outgoing.resends < @max_resends
 }
 
 spec fn Output.launches(self, packet: PacketId, target: RadioId) -> Bool {
@@ -231,14 +242,16 @@ pub fn Radio.handle(edit self, event: Event) -> Output {
     }
   }
 
-  // It remembers what it knew and what it has just heard, but for ways across a reported break, or
-  // a distrusted link ahead of a packet. It forgets nothing else, and makes nothing up.
+  // It remembers what it knew and what it has just heard, but for ways across a reported break, a
+  // distrusted link ahead of a packet, or an expired link. It forgets nothing else, and makes
+  // nothing up.
   claim if event is not :crashed {
     every way: List<RadioId> {
       @cache.knows(way)
         == (((old @cache).knows(way) or teaches(event, way, @id))
           and not is_reported_broken(way, event)
-          and not (old self).doubts(way, event))
+          and not (old self).doubts(way, event)
+          and not (event is :clock(now) and (old @expiry).cuts(way, now)))
     }
   }
 
@@ -332,8 +345,12 @@ pub fn Radio.handle(edit self, event: Event) -> Output {
     }
   }
 
-  // Nothing that it hears makes it begin a discovery, so the claims below cover every discovery.
-  claim if event is :heard(:envelope(_)) { result.requests.is_empty() }
+  // Nothing that it hears makes it begin a discovery, unless that's for a resend. The claims below
+  // cover those too, and so every discovery.
+  claim if event is :heard(:envelope(_)) and not result.requests.is_empty() {
+    opening_request(event, result) is not none
+      and any packet: PacketId { (old self).owes_resend(event, packet) }
+  }
 
   // Its next discovery warns of just the links that have failed its packets since the last one.
   claim if event is not :crashed {
@@ -440,7 +457,28 @@ fn Radio.route_to(self, target: RadioId) -> Route? {
 
 // One instant at a time, since the order decides which of two routes stays.
 fn Radio.expire(edit self, now: Duration) {
-  while @expiry.advance(now) is some(links) { @cache.forget(links) }
+  claim every way: List<RadioId> {
+    @cache.knows(way) == ((old @cache).knows(way) and not (old @expiry).cuts(way, now))
+  }
+
+  claim every link: Link { @cache.distrusts(link) == (old @cache).distrusts(link) }
+
+  while @expiry.advance(now) is some(links) {
+    invariant every key: LinkKey {
+      @expiry.deadline(key) == (old @expiry).deadline(key)
+        or (@expiry.deadline(key) is none and (old @expiry).is_due(key, now))
+    }
+
+    invariant every way: List<RadioId> {
+      @cache.knows(way)
+        == ((old @cache).knows(way) and every i in 1..way.size {
+          key = Link { from: way[i - 1], to: way[i] }.key()
+          @expiry.deadline(key) == (old @expiry).deadline(key)
+        })
+    }
+
+    @cache.forget(links)
+  }
 }
 
 // Learns what a speaker's route teaches, cuts every route at each of the breaks, and renews what's
@@ -497,7 +535,7 @@ fn Radio.resend(edit self, envelope: Envelope, edit out: Output) {
   if envelope.addressee() != @id or envelope.route.last() != @id { return }
 
   Outgoing { target, resends } = @outgoing.get(packet) else return
-  if resends == @max_resends { return }
+  if resends >= @max_resends { return }
   @outgoing[packet].resends += 1
   out.notes.push(:packet(packet, :resent(resends + 1, @max_resends)))
   @send(packet, target, edit out)

@@ -101,8 +101,20 @@ pub fn Route.find_link(self, link: Link) -> Size? {
   none
 }
 
+pub spec fn crosses_any(radios: [RadioId], links: Set<LinkKey>) -> Bool {
+  (any i in 1..radios.size { links.has(Link { from: radios[i - 1], to: radios[i] }.key()) })
+}
+
 // The part before the first of these links that it crosses, or none if it crosses none.
 pub fn Route.before_any(self, links: Set<LinkKey>) -> Route? {
+  claim (result is none) == not crosses_any(@radios, links)
+  claim if result is some(stump) {
+    stump.radios.is_prefix_of(@radios)
+      and stump.hops() < @hops()
+      and links.has(@link(stump.hops()).key())
+      and not crosses_any(stump.radios, links)
+  }
+
   for position in 0..@hops() {
     if links.has(@link(position).key()) { return @up_to(position) }
   }
