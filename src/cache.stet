@@ -1,5 +1,5 @@
 // The routes that one radio remembers, and the links that it takes to be broken.
-import ./route { Link, LinkKey, RadioId, Route, crosses, crosses_any }
+import ./route { Link, LinkKey, RadioId, Route, begins_any, crosses, crosses_any }
 
 type Belief = works | broken
 
@@ -34,6 +34,23 @@ pub fn Cache.new() -> Cache { Cache { routes: [], links: Map() } }
 
 // Whether the link has been cut, and no route across it has been learned since.
 pub fn Cache.distrusts(self, link: Link) -> Bool { @links.get(link.key()) == :broken }
+
+pub spec fn Cache.trusts(self, way: [RadioId]) -> Bool {
+  every i in 1..way.size { not @distrusts(Link { from: way[i - 1], to: way[i] }) }
+}
+
+// The route as far as its first link that's distrusted.
+pub fn Cache.trusted_part(self, route: Route) -> Route {
+  claim every way: List<RadioId> {
+    way.is_prefix_of(result.radios) == (way.is_prefix_of(route.radios) and @trusts(way))
+  }
+
+  for hop in 0..route.hops() {
+    if @distrusts(route.link(hop)) { return route.up_to(hop) }
+  }
+
+  route
+}
 
 pub fn Cache.learn(edit self, route: Route) {
   claim every way: List<RadioId> {
@@ -95,6 +112,39 @@ pub fn Cache.cut(edit self, link: Link) {
 
     @learn(stump)
   }
+}
+
+// Learns the routes, and then cuts every route at each of the breaks.
+pub fn Cache.take_in(edit self, routes: [Route], breaks: [Link]) {
+  claim every way: List<RadioId> {
+    @knows(way)
+      == (((old self).knows(way) or (way.size > 1 and begins_any(way, routes)))
+        and not any link in breaks { crosses(way, link) })
+  }
+
+  claim every way: List<RadioId> {
+    if way.size > 1 and begins_any(way, routes) { @knows(way) == @trusts(way) }
+  }
+
+  claim every known in @routes {
+    any source in old @routes + routes { known.first() == source.first() }
+  }
+
+  claim every link in breaks { @distrusts(link) }
+  claim every link: Link {
+    if @distrusts(link) {
+      (old self).distrusts(link) or any cut in breaks { cut.joins(link.from, link.to) }
+    }
+  }
+
+  claim every link: Link {
+    if (old self).distrusts(link) and not @distrusts(link) {
+      any route in routes { crosses(route.radios, link) }
+    }
+  }
+
+  for route in routes { @learn(route) }
+  for link in breaks { @cut(link) }
 }
 
 // Shortens every route that crosses one of the links. Unlike a cut, this doesn't hold the links to

@@ -1,5 +1,6 @@
 // When each link that one radio remembers will expire.
-import ./route { Link, LinkKey, RadioId }
+import ./cache { Cache }
+import ./route { Link, LinkKey, RadioId, Route, begins_any, crosses }
 
 pub type Lifetime = Duration where it > 0s
 
@@ -18,6 +19,12 @@ pub spec fn Expiry.is_due(self, key: LinkKey, time: Duration) -> Bool {
   @deadline(key) is some(deadline) and deadline <= time
 }
 
+pub spec fn Expiry.times(self, way: [RadioId]) -> Bool {
+  every i in 1..way.size {
+    @deadline(Link { from: way[i - 1], to: way[i] }.key()) is not none
+  }
+}
+
 // Whether one of the way's links expires by then.
 pub spec fn Expiry.cuts(self, way: [RadioId], time: Duration) -> Bool {
   (any i in 1..way.size { @is_due(Link { from: way[i - 1], to: way[i] }.key(), time) })
@@ -31,6 +38,40 @@ pub fn Expiry.renew(edit self, link: Link) {
   lifetime = @lifetime else return
   @deadlines[link.key()] = @now + lifetime
   @quiet_until = min(@quiet_until, @now + lifetime)
+}
+
+fn Expiry.renew_along(edit self, route: Route) {
+  claim @lifetime == old @lifetime and @now == old @now
+  claim if @lifetime is some(lifetime) {
+    every link: Link {
+      @deadline(link.key())
+        == if crosses(route.radios, link) {
+          @now + lifetime
+        } else {
+          (old self).deadline(link.key())
+        }
+    }
+  }
+
+  for hop in 0..route.hops() { @renew(route.link(hop)) }
+}
+
+// Renews the links of each route, up to the first that's distrusted.
+pub fn Expiry.renew_trusted(edit self, routes: [Route], cache: Cache) {
+  claim @lifetime == old @lifetime and @now == old @now
+  claim if @lifetime is some(lifetime) {
+    every link: Link {
+      is_renewed = any way: List<RadioId> {
+        begins_any(way, routes) and cache.trusts(way) and crosses(way, link)
+      }
+
+      @deadline(link.key())
+        == if is_renewed { @now + lifetime } else { (old self).deadline(link.key()) }
+    }
+  }
+
+  if @lifetime is none { return }
+  for route in routes { @renew_along(cache.trusted_part(route)) }
 }
 
 // Moves on toward a time. If links expire by then, it stops at the first instant that any do, and

@@ -69,6 +69,10 @@ pub type Radio {
 }
   claim every _, search in @searches { search.request.discovery.sender == @id }
   claim every route in @cache.routes { route.first() == @id }
+  // With a lifetime, it times every link that it remembers.
+  claim @expiry.lifetime is none or every way: List<RadioId> {
+    if @cache.knows(way) { @expiry.times(way) }
+  }
 
 // `widest_radius` is the most hops that a route in this network could have.
 pub fn Radio.new(
@@ -137,6 +141,14 @@ spec fn teaches(event: Event, way: [RadioId], listener: RadioId) -> Bool {
       :packet(_) | :error(_, _, _) => envelope.route.teaches(way, envelope.speaker(), listener)
     }
     :send(_, _) | :hop_failed(_) | :hop_worked(_) | :woke(_) | :clock(_) | :crashed => false
+  }
+}
+
+// The two things that start or restart a link's time. Of the ways that a message teaches, the radio
+// goes on to know just those that cross no link that it still distrusts.
+spec fn Radio.renews(self, event: Event, link: Link) -> Bool {
+  (event is :hop_worked(crossed) and crossed.joins(link.from, link.to)) or any way: List<RadioId> {
+    teaches(event, way, @id) and @cache.knows(way) and crosses(way, link)
   }
 }
 
@@ -255,6 +267,35 @@ pub fn Radio.handle(edit self, event: Event) -> Output {
     }
   }
 
+  // A link's deadline is one lifetime after its last renewal, and stays until that comes.
+  claim @expiry.lifetime == old @expiry.lifetime
+  claim if @expiry.lifetime is some(lifetime) and event is not :crashed {
+    every link: Link {
+      @expiry.deadline(link.key())
+        == if @renews(event, link) {
+          @expiry.now + lifetime
+        } else if event is :clock(now) and (old @expiry).is_due(link.key(), now) {
+          none
+        } else {
+          (old @expiry).deadline(link.key())
+        }
+    }
+  }
+
+  claim if @expiry.lifetime is not none {
+    @expiry.now == if event is :clock(now) { now } else { old @expiry.now }
+  }
+
+  // Once it's told the time, every link that it remembers has some time left.
+  claim if event is :clock(now) and @expiry.lifetime is not none {
+    every way: List<RadioId> {
+      if @cache.knows(way) { @expiry.times(way) and not @expiry.cuts(way, now) }
+    }
+  }
+
+  // Neither expiry nor a hop that works makes it do anything.
+  claim if event is :clock(_) | :hop_worked(_) { result == Output {} }
+
   // It forwards a request only if it hasn't seen it, and then remembers it until it crashes. Any
   // other request that it transmits is its own.
   claim result.requests.size <= 1
@@ -292,6 +333,16 @@ pub fn Radio.handle(edit self, event: Event) -> Output {
   // A reply names the flood that it answers, whether the radio makes it or passes it on.
   claim every envelope in result.envelopes {
     if envelope.body is :reply(flood, _) { belongs_to(event, flood) }
+  }
+
+  // A reply from memory offers the request's path, and then a way that it remembers.
+  claim if event is :heard(:request(heard)) and heard.target != @id {
+    every envelope in result.envelopes {
+      if envelope.body is :reply(_, found) {
+        heard.path.radios.is_prefix_of(found.radios)
+          and @cache.knows(found.radios[heard.path.radios.size..])
+      }
+    }
   }
 
   // A packet leaves its sender by a shortest remembered route.
@@ -462,6 +513,12 @@ fn Radio.expire(edit self, now: Duration) {
   }
 
   claim every link: Link { @cache.distrusts(link) == (old @cache).distrusts(link) }
+  claim @expiry.lifetime == old @expiry.lifetime
+    and (@expiry.lifetime is none or @expiry.now == now)
+  claim every key: LinkKey {
+    @expiry.deadline(key)
+      == if (old @expiry).is_due(key, now) { none } else { (old @expiry).deadline(key) }
+  }
 
   while @expiry.advance(now) is some(links) {
     invariant every key: LinkKey {
@@ -503,17 +560,21 @@ fn Radio.learn(edit self, route: Route, speaker: RadioId, breaks: [Link]) {
     }
   }
 
-  fragments = route.fragments(speaker, listener: @id)
-  for fragment in fragments { @cache.learn(fragment) }
-  for link in breaks { @cache.cut(link) }
+  claim @expiry.lifetime == old @expiry.lifetime and @expiry.now == old @expiry.now
+  claim if @expiry.lifetime is some(lifetime) {
+    every link: Link {
+      is_renewed = any way: List<RadioId> {
+        route.teaches(way, speaker, @id) and @cache.knows(way) and crosses(way, link)
+      }
 
-  if @expiry.lifetime is none { return }
-  for fragment in fragments {
-    for hop in 0..fragment.hops() {
-      if @cache.distrusts(fragment.link(hop)) { break }
-      @expiry.renew(fragment.link(hop))
+      @expiry.deadline(link.key())
+        == if is_renewed { @expiry.now + lifetime } else { (old @expiry).deadline(link.key()) }
     }
   }
+
+  fragments = route.fragments(speaker, listener: @id)
+  @cache.take_in(fragments, breaks)
+  @expiry.renew_trusted(fragments, @cache)
 }
 
 fn Radio.send(edit self, packet: PacketId, target: RadioId, edit out: Output) {

@@ -101,6 +101,10 @@ pub fn Route.find_link(self, link: Link) -> Size? {
   none
 }
 
+pub spec fn begins_any(way: [RadioId], routes: [Route]) -> Bool {
+  any route in routes { way.is_prefix_of(route.radios) }
+}
+
 pub spec fn crosses_any(radios: [RadioId], links: Set<LinkKey>) -> Bool {
   (any i in 1..radios.size { links.has(Link { from: radios[i - 1], to: radios[i] }.key()) })
 }
