@@ -69,6 +69,7 @@ pub type Radio {
 }
   claim every _, search in @searches { search.request.discovery.sender == @id }
   claim every route in @cache.routes { route.first() == @id }
+  claim every _, packet in @outgoing { packet.resends <= @max_resends }
   // With a lifetime, it times every link that it remembers.
   claim @expiry.lifetime is none or every way: List<RadioId> {
     if @cache.knows(way) { @expiry.times(way) }
@@ -204,6 +205,13 @@ spec fn Radio.owes_resend(self, event: Event, packet: PacketId) -> Bool {
     and heard.route.last() == @id
     and @outgoing.get(packet) is some(outgoing)
     and outgoing.resends < @max_resends
+}
+
+// Whether it holds the packet, or the event hands that over or calls for a resend.
+spec fn Radio.has_to_send(self, event: Event, packet: PacketId, target: RadioId) -> Bool {
+  @holds(packet, target)
+    or hands_over(event, packet, target)
+    or (@owes_resend(event, packet) and @outgoing.get(packet)?.target == target)
 }
 
 spec fn Output.launches(self, packet: PacketId, target: RadioId) -> Bool {
@@ -437,7 +445,7 @@ pub fn Radio.handle(edit self, event: Event) -> Output {
   // A sender never loses a packet in silence. It keeps it, sends it, or notes why it's lost.
   claim every packet: PacketId {
     every target: RadioId {
-      if (old self).holds(packet, target) or hands_over(event, packet, target) {
+      if (old self).has_to_send(event, packet, target) {
         @holds(packet, target)
           or result.launches(packet, target)
           or (event is :woke(_) and result.notes.has(:packet(packet, :no_route_found)))
@@ -458,6 +466,33 @@ pub fn Radio.handle(edit self, event: Event) -> Output {
   claim if event is :hop_failed(failed) and failed.hop > 0 and failed.body is :packet(packet) {
     result.notes.has(:packet(packet, :no_substitute))
       == not any envelope in result.envelopes { envelope.body == failed.body }
+  }
+
+  // It counts each packet's resends from when it's given the packet, until it crashes.
+  claim @max_resends == old @max_resends
+  claim every packet: PacketId {
+    before = (old @outgoing).get(packet)
+    if event is :crashed {
+      not @outgoing.has(packet)
+    } else if event is :send(given, target) and given == packet and @max_resends > 0 {
+      @outgoing.get(packet) == Outgoing { target, resends: 0 }
+    } else if (old self).owes_resend(event, packet) and before is some(was) {
+      @outgoing.get(packet) is some(now)
+        and now.target == was.target
+        and now.resends == was.resends + 1
+    } else {
+      @outgoing.get(packet) == before
+    }
+  }
+
+  // A packet only leaves its sender, or waits to, if it was waiting
+  // already, is new, has failed its first hop, or is reported dropped and has resends left.
+  claim every packet: PacketId {
+    every target: RadioId {
+      if @holds(packet, target) or result.launches(packet, target) {
+        (old self).has_to_send(event, packet, target)
+      }
+    }
   }
 
   // It calls a packet delivered exactly when that reaches it as the end of its route.
@@ -579,6 +614,9 @@ fn Radio.learn(edit self, route: Route, speaker: RadioId, breaks: [Link]) {
 
 fn Radio.send(edit self, packet: PacketId, target: RadioId, edit out: Output) {
   require target != @id
+  claim every request in out.requests {
+    (old out).requests.has(request) or request.id.discovery.sender == @id
+  }
 
   if edit @searches.get(target) is some(search) {
     search.add(packet)
@@ -622,6 +660,16 @@ fn Radio.wake(edit self, timer: Timer, edit out: Output) {
     }
   }
 
+  claim every packet: PacketId {
+    every target: RadioId {
+      if @holds(packet, target) { (old self).holds(packet, target) }
+    }
+  }
+
+  claim every request in out.requests {
+    (old out).requests.has(request) or request.id.discovery.sender == @id
+  }
+
   // Timers aren't canceled, so this one's search may be over.
   edit search = @searches.get(timer.target) else return
   if search.request != timer.request { return }
@@ -646,7 +694,8 @@ fn Radio.finish_searches(edit self, edit out: Output) {
   claim if (old out).launches_by_best_routes(@cache) { out.launches_by_best_routes(@cache) }
   claim every packet: PacketId {
     every target: RadioId {
-      if (old self).holds(packet, target) { @holds(packet, target) or out.launches(packet, target) }
+      (@holds(packet, target) or out.launches(packet, target))
+        == ((old self).holds(packet, target) or (old out).launches(packet, target))
     }
   }
 
@@ -664,7 +713,8 @@ fn Radio.finish_searches(edit self, edit out: Output) {
 
     invariant every packet: PacketId {
       every to: RadioId {
-        if (old self).holds(packet, to) { @holds(packet, to) or out.launches(packet, to) }
+        (@holds(packet, to) or out.launches(packet, to))
+          == ((old self).holds(packet, to) or (old out).launches(packet, to))
       }
     }
 
@@ -853,7 +903,13 @@ fn Output.launch(edit self, packet: PacketId, route: Route) {
 }
 
 fn Output.launch_all(edit self, packets: [PacketId], route: Route) {
-  claim every packet in packets { @launches(packet, route.last()) }
+  claim every packet: PacketId {
+    every target: RadioId {
+      @launches(packet, target)
+        == ((old self).launches(packet, target) or (packets.has(packet) and target == route.last()))
+    }
+  }
+
   claim (old @envelopes).is_prefix_of(@envelopes)
   claim every envelope in @envelopes { (old @envelopes).has(envelope) or envelope.route == route }
   claim @adds_only_packets_to(old self)
