@@ -8,7 +8,7 @@ pub type Expiry {
   pub readonly lifetime: Lifetime?,  // with none, no link is timed
   pub readonly now: Duration,        // the last time that the radio was told
   deadlines: Map<LinkKey, Duration>,
-  // nothing expires before this, which spares most searches of the deadlines
+  // Nothing expires before this, which spares most searches of the deadlines.
   quiet_until: Duration,
 }
   claim every _, deadline in @deadlines { @lifetime is not none and @quiet_until <= deadline }

@@ -16,7 +16,7 @@ fn is_earlier(a: Appointment, b: Appointment) -> Bool { (a.time, a.order) < (b.t
 
 type Network {
   range: Range,
-  // without one, radios have no use for the time, or for word of a hop that worked
+  // Without one, radios have no use for the time, or for word of a hop that worked.
   has_lifetime: Bool,
   radios: List<Radio>,
   tracks: List<Track>,

@@ -614,6 +614,15 @@ fn Radio.learn(edit self, route: Route, speaker: RadioId, breaks: [Link]) {
 
 fn Radio.send(edit self, packet: PacketId, target: RadioId, edit out: Output) {
   require target != @id
+  claim every other: PacketId {
+    every to: RadioId {
+      (@holds(other, to) or out.launches(other, to))
+        == ((old self).holds(other, to)
+          or (old out).launches(other, to)
+          or (other == packet and to == target))
+    }
+  }
+
   claim every request in out.requests {
     (old out).requests.has(request) or request.id.discovery.sender == @id
   }
