@@ -22,3 +22,14 @@ grep -q ' salvages it, ' out
 # The most packets that a scenario may have.
 printf 'radio a 0 0\nradio b 50 0\nat 1ms send a b every 1ms until 1000s\n' | "$PROGRAM" > out
 grep -qx 'Delivered 1,000,000 of 1,000,000 packets.' out
+
+# The same with a lifetime and resends. A hundred times, c is briefly out of reach. That costs the 31
+# packets that leave from 20ms before until the first error is back, 10ms after. All are saved.
+awk 'BEGIN {
+  print "lifetime 1s\nresends 10\nradio a 0 0\nradio b 100 0\nradio c 200 0"
+  print "at 1ms send a c every 1ms until 1000s"
+  for (i = 5; i < 1000; i += 10) print "at " i "s move c 900 0\nat " i ".05s move c 200 0"
+}' | "$PROGRAM" > out
+grep -qx 'Delivered 1,000,000 of 1,000,000 packets.' out
+test "$(grep -c ' receives it$' out)" = 1000000
+tail -n 1 out | grep -qx 'Resending saved 3,100 of 3,100 packets.'
