@@ -21,9 +21,9 @@ None.
    gets through whenever a chain of radios leads to its destination.
 10. Each transmission of a reply is charged to the flood that it answers, also when a relay answers
     from memory.
-11. A scenario with more than 1,000,000 packets is refused before anything is simulated, at the first
-    line that takes the total over. A series is refused without laying out its packets. The limit
-    changes nothing for a scenario that's within it. A resent packet counts once.
+11. A scenario with more than 1,000,000 packets is refused before anything is simulated, at the
+    first line that takes the total over. A series is refused without laying out its packets. The
+    limit changes nothing for a scenario that's within it. A resent packet counts once.
 12. No radio sends, salvages or replies from memory across a link that has expired for it, or shows
     one. No link expires early: it lasts exactly one lifetime from its last renewal.
 13. Expiry is no break. It causes no transmission, distrust or warning, and ends no distrust.

@@ -28,6 +28,8 @@ A closed pipe, as after `| head`, ends it quietly with 141.
 | Line | Meaning |
 |-|-|
 | `range 100` | How far every radio reaches. The default is 100. |
+| `lifetime 120s` | How long a radio remembers a link that isn't renewed. A time above 0. By default, links don't expire. |
+| `resends 3` | How often a sender may resend a packet that a relay dropped, from 0 to 10. The default is 0. |
 | `radio ann 0 0` | A radio and its position. Declare it above the lines that name it. |
 | `at 1s send ann dan` | One packet. |
 | `at 1s send ann dan every 500ms until 5s` | A series of packets. |
@@ -38,7 +40,8 @@ A closed pipe, as after `| head`, ends it quietly with 141.
 | `at 9s show ann` | Prints the routes that it remembers then. |
 
 Distances are whole meters, and times whole milliseconds. `#` begins a comment. The `at` lines can
-be in any order. A scenario always gives the same result.
+be in any order. `range`, `lifetime` and `resends` may each come once, anywhere, and apply to every
+radio throughout. A scenario always gives the same result.
 
 A scenario can have at most 1,000,000 packets. All of its `send` lines are added up in the order
 they're written, even where the sender would be down. The first that takes the total over is a
@@ -58,6 +61,41 @@ mistake, and nothing is simulated:
 Those rules are in src/radio.stet, and the network is in src/network.stet. A transmission takes 10ms
 and reaches every running radio in range, with no noise or collisions. NOTES.md has the details.
 
+## Two cures for stale routes
+
+Radios that rarely talk are left with routes that no longer work. Try a scenario with a `lifetime`
+line, a `resends` line or both, and compare the report's last lines.
+
+**A lifetime** makes radios forget. Each radio times each link that it remembers, with both
+directions as one. Two things start or restart that time:
+- It hears a message. That renews the links of each route that the message teaches it, even one that
+  it knew, up to the first link that it still believes is broken.
+- A packet, reply or error that it transmits reaches the next radio. That renews just that link.
+
+A link expires exactly one lifetime after its last renewal, before anything else at that instant.
+The radio's routes are cut there, and keep the part before. That's no break, so nobody is told, and
+messages under way keep their routes.
+
+**Resends** make senders try again. A relay's error tells whether it dropped the packet or salvaged
+it. When word of a drop reaches the sender, and the packet has resends left, it's sent as a new one
+would be:
+
+       8.020s  bob drops it: it knows no substitute route
+       8.030s  ann hears that bob > cat is broken
+       8.030s  ann tries again: resend 1 of 3
+       8.030s  ann has no route, and waits for discovery 2
+
+Nothing else causes a resend: not a salvage, an error that's lost or only overheard, a relay's crash
+or a search that gives up. A sender never resends a packet that it was given before it last crashed.
+A failed first hop uses up no resend.
+
+A resent packet keeps its number and its journey, and counts once, also toward the limit. Its time
+runs from when the sender was first given it, and its hops are those of the try that arrived. Every
+try's transmissions are counted. With a `resends` line, even `resends 0`, the report ends with how
+many of the packets that were resent arrived:
+
+    Resending saved 2 of 3 packets.
+
 ## What's proved, and what's tested
 
 Proved of one radio, whatever it hears and in whatever order. Most of the claims are on
@@ -68,19 +106,27 @@ Proved of one radio, whatever it hears and in whatever order. Most of the claims
   until it crashes or hears of a way across, and a packet that has yet to cross it doesn't count.
 - **Memory.** A radio learns the route of every request, reply, error and packet that it hears, and
   makes up no others. It leaves out only what crosses a distrusted link ahead of a packet. Until it
-  crashes, it forgets only what crosses a link that it learns is broken, and keeps the part before
-  that link.
+  crashes, it forgets only what crosses a link that has expired or that it learns is broken, and
+  keeps the part before that link.
+- **Lifetime.** A link is renewed by just the two things above, each time for one lifetime by the
+  radio's clock. When the radio is told the time, it forgets exactly the ways across links whose
+  time is up. That causes no transmission, distrust or warning, and ends no distrust.
 - **Requests.** A radio forwards a request at most once between crashes, with just its name added,
   and never past its radius. It does forward or answer a new request that hasn't passed through it
   and has hops left.
 - **Replies.** A reply names the flood whose request the radio has just heard, whether it answers as
-  the target or from memory. One that it passes on still names the same flood.
+  the target or from memory. One that it passes on still names the same flood. A reply from memory
+  offers a way that the radio remembers.
 - **Sending.** A packet leaves its sender by a shortest remembered route. A radio never goes on
   searching for one that it has a route to, however it learned that, and the waiting packets leave.
-- **Salvage.** A relay whose hop fails salvages the packet whenever it remembers a way on that avoids
-  the broken link and the radios that the packet has passed, and takes a shortest one. The new route
-  has the same destination, and still begins with those radios. Salvaged or not, the relay sends an
-  error back the way that the packet came.
+- **Salvage.** A relay whose hop fails salvages the packet whenever it remembers a way on that
+  avoids the broken link and the radios that the packet has passed, and takes a shortest one. The
+  new route has the same destination, and still begins with those radios. Salvaged or not, the relay
+  sends an error back the way that the packet came, which tells truly whether it dropped the packet.
+- **Resending.** A sender takes a packet up again exactly when its first hop fails, or when an error
+  that says it was dropped reaches the sender as the end of its route and it has resends left. Only
+  the second uses one up. It has resends only for packets that it was given since it last crashed,
+  and never more than are allowed.
 - **Warnings.** The first request of a discovery warns of exactly the links that the sender knows
   have failed its packets since its last discovery or crash, including its own first hops.
 - **Crashes.** A crash erases a radio's routes, searches, seen requests and pending warnings. Its
@@ -89,7 +135,8 @@ Proved of one radio, whatever it hears and in whatever order. Most of the claims
   lost. It notes a delivery exactly when a packet reaches it as the end of its route.
 
 Those proofs stop at the radio: it's handed an event, and answers with transmissions, timers and
-notes. That the network hands it the right events, and carries out its answers, is only tested.
+notes. That the network hands it the right settings and events, tells it the time before each event
+and `show`, and carries out its answers, is only tested.
 
 Also proved:
 - **The limit.** No scenario that's accepted has more than 1,000,000 packets, and packets are only
@@ -100,32 +147,36 @@ Also proved:
 
 Only tested, on examples and on random scenarios with jumps, walks and crashes:
 - Radios are silent without traffic.
-- Each packet's journey ends once, matches what went over the air, and never revisits a radio.
+- Each try of a packet ends once, matches what went over the air, and never revisits a radio.
+- A packet is resent only after its last try was dropped, and never arrives twice.
 - Who hears each transmission, why a hop broke, and that relays' transmissions take 10ms.
-- Across a whole run, what the radios remember after each break and crash, and each route that they
-  choose, agree with a plain model that reads the trace (src/memories.tests).
-- Each flood's line in the report counts just the replies that answer it, going by their timing, even
-  those that a crash cuts off (src/replies.tests).
+- Across a whole run, what the radios remember after each break and crash and as links expire, and
+  each route that they choose, agree with a plain model that reads the trace (src/memories.tests).
+- Each flood's line in the report counts just the replies that answer it, going by their timing,
+  even those that a crash cuts off (src/replies.tests).
 - The costs of each radio, and of each flood's request. They're compared with the trace only in runs
   without crashes, since a transmission that's cut off isn't traced.
 - In a network where nothing moves or crashes, a packet arrives exactly if a chain of radios leads
   to its destination.
-- In a network that has stopped changing, steady streams recover from their stale routes.
+- In a network that has stopped changing, steady streams recover from their stale routes, with or
+  without a lifetime and resends.
 
 Only tested, on examples:
 - How a search widens, waits and gives up, and that its later requests repeat its warnings.
 - The route that a reply carries, and that the target answers every copy of a request.
-- Of equally short routes, the newest is chosen.
+- Of equally short routes, the newest is chosen. Neither renewal nor expiry makes a route newer.
 - Reading the scenario, the report's words and the exit codes.
 
 Checked at run time: that an envelope's hop is on its route, that a radio isn't handed a packet for
 itself, and any index or arithmetic that isn't proved safe. The proofs are about calls that return,
 so they don't rule out a panic there. That a run ends at all is only tested.
 
-Radios never forget a route that isn't cut, so a large, busy run slows down. With every radio
-walking, 50 radios and 6,000 packets took about half a second, and 1,000 radios and 1,200 packets
-took 20 seconds and 160 MB. Crowds are slow too: searching for an unreachable radio among 400 that
-all hear each other took 4 seconds, and among 800, a minute.
+Without a lifetime, radios never forget a route that isn't cut, so a large, busy run slows down.
+With every radio walking, 50 radios and 6,000 packets took about half a second, and 1,000 radios and
+1,200 packets took 20 seconds and 160 MB. Crowds are slow too: searching for an unreachable radio
+among 400 that all hear each other took 4 seconds, and among 800, a minute. A lifetime can make a
+run take twice as long. Resends take the time of the traffic that they add: with `resends 10`, 1,000
+walking radios made over twice the transmissions, and took 80 seconds.
 
 The whole history is kept in memory, so a scenario within the limit can still need a lot. A million
 packets took 540 MB over one hop, 1.8 GB over 10 hops, and 4.7 GB over 30.
