@@ -397,6 +397,15 @@ pub fn Radio.handle(edit self, event: Event) -> Output {
     }
   }
 
+  // It never calls a packet dropped that it's sending on, which would put two copies on the air.
+  claim if event is :hop_failed(_) {
+    every envelope in result.envelopes {
+      if envelope.body is :error(_, packet, :dropped) {
+        not any other in result.envelopes { other.body == :packet(packet) }
+      }
+    }
+  }
+
   // It never answers a failed hop by sending something over the same hop.
   claim if event is :hop_failed(failed) and failed.speaker() == @id {
     every envelope in result.envelopes {
