@@ -1,20 +1,22 @@
 # Notes
 
 ## Open questions about the spec
-None.
+- Should `forget` also wipe which requests a radio has already handled, as a restart does? The radio
+  stays up, so it could then forward a request twice, against SPEC.md and rule 3. So it keeps that
+  record, and goes on ignoring later copies of a request, whether or not it forwarded the first.
 
 ## What must always hold
 1. No packet's route names a radio twice, even after salvage.
 2. Learning of a broken link cuts every remembered route at that link, and keeps the part before it.
-3. A relay forwards each discovery request at most once while it remains running.
+3. A relay forwards each discovery request at most once while it remains running, even if it forgets.
 4. Radios stay silent until one of them has something to send.
 5. Every packet is accounted for: each of its tries ends once, and it's only called delivered if it
    reached its destination by hops that worked.
 6. If nothing moves or crashes, a packet is delivered whenever a chain of radios leads to its
    destination.
 7. A radio remembers every route that it hears, until a broken or expired link cuts it or the radio
-   crashes. But a packet teaches it no way across a link that's still ahead, and that it believes is
-   broken.
+   crashes or forgets. But a packet teaches it no way across a link that's still ahead, and that it
+   believes is broken.
 8. A relay whose hop fails a packet sends an error toward the sender, and salvages the packet
    whenever it remembers a usable substitute. The error tells whether it did.
 9. Once nothing moves or crashes any more, a steady stream of packets stops using broken routes, and
@@ -30,6 +32,10 @@ None.
 14. A packet is resent only after its last try was dropped, and at most as often as allowed, so it
     never arrives twice. A sender never resends one that it was given before it last crashed.
 15. Without a `lifetime` line no link expires, and without a `resends` line no packet is resent.
+16. After a `forget`, a radio shows, sends by, salvages by and replies from memory with only what it
+    has learned since. It has no distrust or saved warning from before.
+17. Forgetting is no break and no crash. It transmits nothing, loses no packet, ends no search, and
+    neither uses up a resend nor gives one back.
 
 ## Other rules
 - A request's radius stops doubling at one less than the number of radios, which no route can
@@ -49,15 +55,16 @@ None.
   distrusts afterwards. A hop that works renews its link, but teaches no route and ends no distrust.
 - Links work both ways, so a break cuts routes in both directions, for everyone who hears of it.
 - A radio distrusts a broken link until it hears a message that has crossed the link or a reply that
-  offers it, or crashes. A packet that has yet to cross the link doesn't count. A reply from a
-  relay's memory does, since links come back.
+  offers it, or it crashes or forgets. A packet that has yet to cross the link doesn't count. A
+  reply from a relay's memory does, since links come back.
 - A salvaged packet never goes back through a radio that it has passed on that try, even if it's
   then dropped.
 - A sender whose first hop fails keeps the packet, and tries another route or a discovery. That uses
   up no resend.
 - If an error both ends a search and causes a resend, the packets that were waiting leave first.
 - Each try of a packet starts afresh, and may pass radios that an earlier one passed.
-- A sender's next discovery warns of the links that have failed its packets since the last one.
+- A sender's next discovery warns of the links that have failed its packets since the last one, or
+  since it last crashed or forgot. A hop that's under way as it forgets, and then fails, counts.
 - Replies and errors aren't salvaged, and their loss isn't reported.
 - Who hears a transmission is decided as it ends. A radio can make several at once.
 - A walking radio has covered a whole number of meters along each axis: the nearest, or of two, the
