@@ -62,6 +62,15 @@ test "a lifetime of 0 is a mistake on its line" with scenarios {
   })
 }
 
+test "the message for an unknown line names every kind of line" with scenarios {
+  stderr = "routes: line 2: expected `range METERS`, `lifetime TIME`, `resends COUNT`, "
+    + "`radio NAME X Y` or `at TIME ACTION`\n"
+  with_tool(() => {
+    expect run_command("", input: "radio ann 0 0\nforget ann\n")
+      == CommandResult { exit_code: 1, stderr }
+  })
+}
+
 test "a second `resends` line is a mistake" with scenarios {
   input = "resends 10\nradio a 0 0\nradio b 100 0\nradio c 200 0\nresends 10\n"
   stderr = "routes: line 5: the resends are already set\n"

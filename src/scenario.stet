@@ -49,7 +49,8 @@ pub data InvalidLine { line_number: Int, problem: Problem }
 
 pub fn Problem.message(self) -> Text {
   match self {
-    :unknown_line => "expected `range METERS`, `radio NAME X Y` or `at TIME ACTION`"
+    :unknown_line => "expected `range METERS`, `lifetime TIME`, `resends COUNT`, "
+      + "`radio NAME X Y` or `at TIME ACTION`"
     :unknown_action =>
       "expected `send FROM TO [every TIME until TIME]`, `move NAME X Y [over TIME]`, "
         + "`crash NAME`, `restart NAME` or `show NAME`"
