@@ -71,6 +71,15 @@ test "the message for an unknown line names every kind of line" with scenarios {
   })
 }
 
+test "the message for an unknown action names `forget`" with scenarios {
+  input = "radio ann 0 0\nradio bob 50 0\nat 1s forget ann\nat 2s forget ann bob\n"
+  stderr = "routes: line 4: expected `send FROM TO [every TIME until TIME]`, "
+    + "`move NAME X Y [over TIME]`, `crash NAME`, `restart NAME`, `forget NAME` or `show NAME`\n"
+  with_tool(() => {
+    expect run_command("", input) == CommandResult { exit_code: 1, stderr }
+  })
+}
+
 test "a second `resends` line is a mistake" with scenarios {
   input = "resends 10\nradio a 0 0\nradio b 100 0\nradio c 200 0\nresends 10\n"
   stderr = "routes: line 5: the resends are already set\n"

@@ -137,6 +137,7 @@ fn Model.perform(edit self, cue: Cue) {
       @packets += 1
     }
     :crash(radio) | :restart(radio) => @minds[radio] = Mind {}
+    :forget(radio) => @minds[radio] = Mind { waiting: @minds[radio].waiting }
     :show(radio) => {
       @minds[radio].age(cue.time, @lifetime)
       expect ways_in(@record.snapshots[@snapshots]) == @minds[radio].ways

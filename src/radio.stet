@@ -13,6 +13,7 @@ pub type Event =
   | hop_worked(Link)      // or was
   | woke(Timer)
   | clock(now: Duration)  // comes before anything else that happens at that time
+  | forget
   | crashed
 
 // Set when a request goes out, in case nobody answers it.
@@ -100,7 +101,7 @@ pub spec fn reports_break(event: Event, link: Link) -> Bool {
     :hop_failed(envelope) => link.from == envelope.speaker() and link.to == envelope.addressee()
     :heard(:envelope(envelope)) => envelope.body is :error(broken, _, _) and broken == link
     :heard(:request(request)) => request.broken.has(link)
-    :send(_, _) | :hop_worked(_) | :woke(_) | :clock(_) | :crashed => false
+    :send(_, _) | :hop_worked(_) | :woke(_) | :clock(_) | :forget | :crashed => false
   }
 }
 
@@ -109,7 +110,7 @@ spec fn is_reported_broken(way: [RadioId], event: Event) -> Bool {
     :hop_failed(envelope) => crosses(way, envelope.link())
     :heard(:envelope(envelope)) => envelope.body is :error(broken, _, _) and crosses(way, broken)
     :heard(:request(request)) => any link in request.broken { crosses(way, link) }
-    :send(_, _) | :hop_worked(_) | :woke(_) | :clock(_) | :crashed => false
+    :send(_, _) | :hop_worked(_) | :woke(_) | :clock(_) | :forget | :crashed => false
   }
 }
 
@@ -141,7 +142,8 @@ spec fn teaches(event: Event, way: [RadioId], listener: RadioId) -> Bool {
       :reply(_, found) => found.teaches(way, envelope.speaker(), listener)
       :packet(_) | :error(_, _, _) => envelope.route.teaches(way, envelope.speaker(), listener)
     }
-    :send(_, _) | :hop_failed(_) | :hop_worked(_) | :woke(_) | :clock(_) | :crashed => false
+    :send(_, _) | :hop_failed(_) | :hop_worked(_) | :woke(_) | :clock(_) | :forget | :crashed =>
+      false
   }
 }
 
@@ -177,7 +179,8 @@ spec fn belongs_to(event: Event, flood: RequestId) -> Bool {
   match event {
     :heard(:request(request)) => request.id == flood
     :heard(:envelope(envelope)) => envelope.body is :reply(answered, _) and answered == flood
-    :send(_, _) | :hop_failed(_) | :hop_worked(_) | :woke(_) | :clock(_) | :crashed => false
+    :send(_, _) | :hop_failed(_) | :hop_worked(_) | :woke(_) | :clock(_) | :forget | :crashed =>
+      false
   }
 }
 
@@ -192,7 +195,7 @@ spec fn hands_over(event: Event, packet: PacketId, target: RadioId) -> Bool {
     :send(given, to) => given == packet and to == target
     :hop_failed(failed) =>
       failed.hop == 0 and failed.body == :packet(packet) and failed.route.last() == target
-    :heard(_) | :hop_worked(_) | :woke(_) | :clock(_) | :crashed => false
+    :heard(_) | :hop_worked(_) | :woke(_) | :clock(_) | :forget | :crashed => false
   }
 }
 
@@ -532,6 +535,7 @@ pub fn Radio.handle(edit self, event: Event) -> Output {
     :hop_worked(link) => @expiry.renew(link)
     :woke(timer) => @wake(timer, edit out)
     :clock(now) => @expire(now)
+    :forget => @forget()
     :crashed => @crash(edit out)
   }
 
@@ -849,6 +853,13 @@ fn Radio.recover(edit self, envelope: Envelope, edit out: Output) {
   } else {
     out.notes.push(:packet(packet, :no_substitute))
   }
+}
+
+// Unlike a crash, this keeps `seen`, or the radio could forward a request a second time.
+fn Radio.forget(edit self) {
+  @cache = Cache()
+  @expiry = Expiry(@expiry.lifetime, @expiry.now)
+  @unannounced.clear()
 }
 
 fn Radio.crash(edit self, edit out: Output) {

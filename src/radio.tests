@@ -411,3 +411,65 @@ test "packets that an error's route releases leave before the one that's resent"
   expect radio.gets(word_that(:dropped)).envelopes.map(sent => sent.body)
     == [:packet(8), :packet(7)]
 }
+
+test "forgetting wipes routes, distrust and saved warnings" {
+  var radio = sender_with(max_resends: 0)
+  _ = radio.gets(word_that(:dropped))
+  expect radio.handle(:forget) == Output {}
+  expect radio.cache.routes.is_empty()
+  expect radio.handle(:send(8, 2)).requests[0].broken.is_empty()
+  _ = radio.gets(envelope_on([1, 2, 3, 9], 0))
+  expect radio.route_to(9) == route_of([0, 1, 2, 3, 9])
+}
+
+test "a radio that forgets doesn't forward a request again, or one that it has answered" {
+  var relay = Radio(3, widest_radius: 8), answerer = Radio(3, widest_radius: 8)
+  _ = answerer.gets(envelope_on([5, 9], 0))
+  expect relay.hears(request_by([0, 1])).requests.size == 1
+  expect answerer.hears(request_by([0, 1])).envelopes.size == 1
+
+  var radio = each(relay, answerer)
+  _ = radio.handle(:forget)
+  expect radio.hears(request_by([0, 2])) == Output {}
+  expect radio.hears(request_by([0, 2], attempt: 1))
+    == Output { requests: [request_by([0, 2, 3], attempt: 1)] }
+}
+
+test "a search goes on through forgetting, with its packets and its warnings" {
+  var radio = sender_with(max_resends: 0)
+  _ = radio.gets(word_that(:dropped))
+  timer = radio.handle(:send(8, 9)).timers[0]
+  _ = radio.handle(:send(9, 9))
+  _ = radio.handle(:forget)
+  expect radio.handle(:woke(timer)).requests
+    == [Request { ..request_by([0], radius: 2, attempt: 1), broken: [broken] }]
+  expect radio.gets(envelope_on([4, 9], 0)).envelopes.map(sent => sent.body)
+    == [:packet(8), :packet(9)]
+}
+
+test "forgetting neither uses up a resend nor gives one back" {
+  var radio = sender_with(max_resends: 2)
+  _ = radio.gets(word_that(:dropped))
+  _ = radio.gets(envelope_on([4, 9], 0))
+  _ = radio.handle(:forget)
+  expect radio.gets(word_that(:dropped)).notes.has(:packet(7, :resent(2, 2)))
+}
+
+test "a first hop that fails after forgetting is a new break, with no old route to fall back on" {
+  var radio = Radio(0, widest_radius: 8)
+  for relay in [1, 2] { _ = radio.gets(envelope_on([relay, 9], 0)) }
+  under_way = radio.handle(:send(7, 9)).envelopes[0]
+  _ = radio.handle(:forget)
+  out = radio.handle(:hop_failed(under_way))
+  expect out.envelopes.is_empty() and out.requests[0].broken == [Link { from: 0, to: 2 }]
+}
+
+test "a link that's learned again after forgetting lasts a whole lifetime" {
+  var radio = Radio(0, widest_radius: 8, lifetime: 10s)
+  _ = radio.gets(envelope_on([1, 9], 0))
+  _ = radio.handle(:clock(4s))
+  _ = radio.handle(:forget)
+  _ = radio.gets(envelope_on([1, 9], 0))
+  expect radio.routes_at(13999ms) == [[0, 1, 9]]
+  expect radio.routes_at(14s).is_empty()
+}

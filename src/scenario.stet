@@ -10,6 +10,7 @@ pub type Action =
   | move(radio: RadioId, to: Point, length: Duration)
   | crash(RadioId)
   | restart(RadioId)
+  | forget(RadioId)
   | show(RadioId)
 
 // Something that the user makes happen, and how long after the start.
@@ -53,7 +54,7 @@ pub fn Problem.message(self) -> Text {
       + "`radio NAME X Y` or `at TIME ACTION`"
     :unknown_action =>
       "expected `send FROM TO [every TIME until TIME]`, `move NAME X Y [over TIME]`, "
-        + "`crash NAME`, `restart NAME` or `show NAME`"
+        + "`crash NAME`, `restart NAME`, `forget NAME` or `show NAME`"
     :bad_name(word) => "`{word}` isn't a name: use ASCII letters, digits, - and _"
     :repeated_name(word) => "there's already a radio named `{word}`"
     :unknown_radio(word) => "no radio named `{word}` is declared above this line"
@@ -180,6 +181,7 @@ fn Draft.parse_action(self, words: [Str]) -> Action {
       :move(@radio(name), parse_point(x, y), parse_time(length))
     ["crash", name] => :crash(@radio(name))
     ["restart", name] => :restart(@radio(name))
+    ["forget", name] => :forget(@radio(name))
     ["show", name] => :show(@radio(name))
     else => fail Problem.unknown_action
   }

@@ -68,6 +68,13 @@ test "the resends are one whole number from 0 to 10, and may come once, anywhere
   expect complaint_about("resends 0\nresends 0") == "line 4: the resends are already set"
 }
 
+test "`forget` takes one declared radio, and keeps its turn among the lines of an instant" {
+  expect cues_in("at 1s show bob\nat 1s forget bob\nat 1s send bob ann").map(cue => cue.action)
+    == [:show(1), :forget(1), :send(1, 0)]
+  expect problem_in("at 1s forget {each("", "ann bob")}") == :unknown_action
+  expect problem_in("at 1s forget cat") == :unknown_radio("cat")
+}
+
 test "a time needs a unit, and has to be whole milliseconds within the limit" {
   time = each("1", "s", "-1s", "0.0005s", "1.5ms", "1000000000.001s", "99999999999999999999s")
   expect problem_in("at {time} send ann bob") == :bad_time(time)

@@ -83,7 +83,7 @@ fn whereabouts(plan: Scenario, time: Duration) -> List<Whereabouts> {
         all[id].is_running = cue.action is :restart(_)
         all[id].crashes += 1
       }
-      :send(_, _) | :show(_) => {}
+      :send(_, _) | :forget(_) | :show(_) => {}
     }
   }
 
