@@ -6,7 +6,7 @@ import ./network
 import ./radio { Step }
 import ./route { Link, RadioId }
 import ./scenario { Cue, Scenario }
-import ./whole_runs { random_scenario, with_lifetime, with_resends }
+import ./whole_runs { random_scenario, with_forgets, with_lifetime, with_resends }
 
 // The radios from the one that remembers it to some other. Every beginning is spelled out.
 type Way = List<RadioId>
@@ -214,8 +214,8 @@ fn Model.recover(edit self, envelope: Envelope, now: Duration) {
   }
 }
 
-// Shows each radio just after it learns of a break or crashes, and all of them at the end. With
-// a lifetime, it also shows some just before and just as a transmission's renewals run out.
+// Shows each radio just after it learns of a break, crashes or forgets, and all of them at the end.
+// With a lifetime, it also shows some just before and just as a transmission's renewals run out.
 fn with_shows(plan: Scenario, trace: [Transmission]) -> Scenario {
   var moments = Set<(Duration, RadioId)>()
   for sent in trace {
@@ -234,7 +234,9 @@ fn with_shows(plan: Scenario, trace: [Transmission]) -> Scenario {
   }
 
   for cue in plan.cues {
-    if cue.action is :crash(radio) | :restart(radio) { moments.add((cue.time, radio)) }
+    if cue.action is :crash(radio) | :restart(radio) | :forget(radio) {
+      moments.add((cue.time, radio))
+    }
   }
 
   for radio in 0..plan.stations.size { moments.add((24h, radio)) }
@@ -279,4 +281,8 @@ test "with a lifetime, they remember each link just that long after its last ren
 
 test "a resent packet leaves as a new one would" (seed: u32) {
   check_memories(with_resends(random_scenario(seed), seed))
+}
+
+test "a radio that forgets shows and uses only what it has learned since" (seed: u32) {
+  check_memories(with_forgets(random_scenario(seed), seed))
 }

@@ -139,12 +139,21 @@ test "in a still network, a packet arrives exactly if a chain leads to its desti
   cells: [(Cell, Cell); 12],
   traffic: List<(Pause, Pick, Pick)>,
   lifetime: Pause,
+  lapses: List<(Pause, Pick)>,
 ) {
   var text = each("range 15\n", "range 15\nlifetime {1 + 3 * lifetime}ms\n"), time = 0
   for id, (x, y) in cells { text.add("radio r{id} {10 * x} {10 * y}\n") }
   for (pause, from, to) in traffic {
     time += 5 * pause
     if from != to { text.add("at {time}ms send r{from} r{to}\n") }
+  }
+
+  if each(false, true) {
+    time = 0
+    for (pause, radio) in lapses {
+      time += 5 * pause
+      text.add("at {time}ms forget r{radio}\n")
+    }
   }
 
   for journey in play(text).journeys {

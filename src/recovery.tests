@@ -27,7 +27,7 @@ fn reachable_from(start: Int, places: [Place]) -> List<Int> {
   reached
 }
 
-fn check_recovery(seed: u32, settings: Str = "") {
+fn check_recovery(seed: u32, settings: Str = "", forgets: Size = 0) {
   var rng = random.new(seed), text = "{settings}\n", places = List<Place>()
   for id in 0..radio_count {
     place = random_place(edit rng)
@@ -55,6 +55,11 @@ fn check_recovery(seed: u32, settings: Str = "") {
     }
   }
 
+  // Radios forget just while the streams are running into their stale routes.
+  for _ in 0..forgets {
+    text.add("at {20_000 + rng.below(400)}ms forget r{rng.below(radio_count)}\n")
+  }
+
   // 4s is time for dozens of errors and discoveries.
   reachable = List.filled_by(radio_count, id => reachable_from(id, places))
   for journey in network.run(scenario.parse(text)).journeys {
@@ -80,4 +85,8 @@ test "they recover with resends too, alone or with a lifetime" (seed: u32, choic
     seed,
     "resends {1 + choice % 10}\n{["", "lifetime 45ms", "lifetime 21s"][choice % 3]}",
   )
+}
+
+test "they recover though radios forget the breaks" (seed: u32) {
+  check_recovery(seed, forgets: 60)
 }

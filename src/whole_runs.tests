@@ -7,7 +7,7 @@ import ./messages { Envelope, Fate, RequestId }
 import ./network
 import ./radio { Cause, Step }
 import ./route { Link, RadioId }
-import ./scenario { Scenario }
+import ./scenario { Cue, Scenario }
 
 const radio_count = 14
 
@@ -43,6 +43,19 @@ pub fn with_lifetime(plan: Scenario, seed: u32) -> Scenario {
 pub fn with_resends(plan: Scenario, seed: u32) -> Scenario {
   timed = if seed % 2 == 0 { plan } else { with_lifetime(plan, seed) }
   Scenario { ..timed, resends: 1 + Int(seed % 3) }
+}
+
+// Radios forget soon after other cues, so that floods, packets and errors are under way. Two runs
+// in three have resends too, and so some have a lifetime.
+pub fn with_forgets(plan: Scenario, seed: u32) -> Scenario {
+  var rng = random.new(seed +% 1)
+  forgets = plan.cues.map(cue => Cue {
+    time: cue.time + 5ms * rng.below(12),
+    action: :forget(rng.below(radio_count)),
+  })
+
+  varied = if seed / 6 % 3 == 0 { plan } else { with_resends(plan, seed) }
+  Scenario { ..varied, cues: (plan.cues + forgets).sorted_by(cue => cue.time) }
 }
 
 // One coordinate's latest move, in milliseconds. This is worked out apart from src/field.stet.
@@ -259,6 +272,10 @@ test "the rules hold when packets are resent too" (seed: u32) {
   _ = checked_run(with_resends(random_scenario(seed), seed))
 }
 
+test "the rules hold when radios forget too" (seed: u32) {
+  _ = checked_run(with_forgets(random_scenario(seed), seed))
+}
+
 test "runs with resends have packets that are saved, and ones that are resent twice" {
   var journeys = List<Journey>()
   for seed in 0..30 {
@@ -296,6 +313,25 @@ test "radios that move and crash stay silent if they have nothing to send" (seed
   var plan = random_scenario(seed)
   plan.cues.retain(cue => cue.action is not :send(_, _))
   expect network.run(plan, keeps_trace: true).trace.is_empty()
+}
+
+test "forgetting transmits nothing, and adds nothing to the report" (seed: u32) {
+  var plan = with_forgets(random_scenario(seed), seed)
+  plan.cues.retain(cue => cue.action is :forget(_))
+  expect network.run(plan, keeps_trace: true)
+    == network.run(Scenario { ..plan, cues: [] }, keeps_trace: true)
+}
+
+test "forgetting changes nothing for a radio that's down" (seed: u32) {
+  plan = random_scenario(seed)
+  var cues = List<Cue>()
+  for cue in plan.cues {
+    cues.push(cue)
+    if cue.action is :crash(radio) { cues.push(Cue { ..cue, action: :forget(radio) }) }
+  }
+
+  expect network.run(Scenario { ..plan, cues }, keeps_trace: true)
+    == network.run(plan, keeps_trace: true)
 }
 
 // A crash can cut off a transmission, which is then counted but isn't in the trace.
