@@ -62,7 +62,7 @@ pub type Radio {
   searches: Map<RadioId, Search> = Map(),  // by target
   // The packets that it has been given since it last crashed, if it may resend any.
   outgoing: Map<PacketId, Outgoing> = Map(),
-  // The links that have failed its packets since it last began a search.
+  // The links that have failed its packets since it last began a search, or forgot.
   unannounced: List<Link> = [],
   // This alone outlasts a crash, as if in flash memory. If it started again from 0, relays would
   // take the radio's new requests for ones that they've seen.
@@ -94,6 +94,8 @@ spec fn Radio.searches_only_for_strangers(self) -> Bool {
     if @cache.knows(way) { not @searches.has(way[way.size - 1]) }
   }
 }
+
+spec fn wipes_memory(event: Event) -> Bool { event is :forget | :crashed }
 
 // The three ways to learn of a broken link.
 pub spec fn reports_break(event: Event, link: Link) -> Bool {
@@ -250,17 +252,17 @@ pub fn Radio.handle(edit self, event: Event) -> Output {
     }
   }
 
-  // It only distrusts a link that it has learned is broken, since its last crash.
+  // It only distrusts a link that it has learned is broken, since it last crashed or forgot.
   claim every link: Link {
     if @cache.distrusts(link) {
-      event is not :crashed
+      not wipes_memory(event)
         and ((old @cache).distrusts(link) or is_reported_broken([link.from, link.to], event))
     }
   }
 
   // It only relents when it hears of a way across the link.
   claim every link: Link {
-    if (old @cache).distrusts(link) and not @cache.distrusts(link) and event is not :crashed {
+    if (old @cache).distrusts(link) and not @cache.distrusts(link) and not wipes_memory(event) {
       any way: List<RadioId> { teaches(event, way, @id) and crosses(way, link) }
     }
   }
@@ -268,7 +270,7 @@ pub fn Radio.handle(edit self, event: Event) -> Output {
   // It remembers what it knew and what it has just heard, but for ways across a reported break, a
   // distrusted link ahead of a packet, or an expired link. It forgets nothing else, and makes
   // nothing up.
-  claim if event is not :crashed {
+  claim if not wipes_memory(event) {
     every way: List<RadioId> {
       @cache.knows(way)
         == (((old @cache).knows(way) or teaches(event, way, @id))
@@ -280,7 +282,7 @@ pub fn Radio.handle(edit self, event: Event) -> Output {
 
   // A link's deadline is one lifetime after its last renewal, and stays until that comes.
   claim @expiry.lifetime == old @expiry.lifetime
-  claim if @expiry.lifetime is some(lifetime) and event is not :crashed {
+  claim if @expiry.lifetime is some(lifetime) and not wipes_memory(event) {
     every link: Link {
       @expiry.deadline(link.key())
         == if @renews(event, link) {
@@ -424,7 +426,7 @@ pub fn Radio.handle(edit self, event: Event) -> Output {
   }
 
   // Its next discovery warns of just the links that have failed its packets since the last one.
-  claim if event is not :crashed {
+  claim if not wipes_memory(event) {
     every link: Link {
       is_due = (old @unannounced).has(link) or fails_own_packet(event, link, @id)
       if opening_request(event, result) is some(request) {
@@ -449,6 +451,26 @@ pub fn Radio.handle(edit self, event: Event) -> Output {
       and @unannounced.is_empty()
       and result.requests.is_empty()
       and result.envelopes.is_empty()
+  }
+
+  // When it's told to forget, it's left with no route, distrust, deadline or saved warning.
+  claim if event is :forget {
+    @cache.routes.is_empty()
+      and (every link: Link {
+        not @cache.distrusts(link) and @expiry.deadline(link.key()) is none
+      })
+      and @unannounced.is_empty()
+  }
+
+  // That changes nothing else, such as its searches and resends, and it transmits and notes
+  // nothing.
+  claim if event is :forget {
+    result == Output {} and identical(self, Radio {
+      ..old self,
+      cache: @cache,
+      expiry: @expiry,
+      unannounced: @unannounced,
+    })
   }
 
   // Any route ends a search, however it was learned.
