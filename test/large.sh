@@ -33,3 +33,11 @@ awk 'BEGIN {
 grep -qx 'Delivered 1,000,000 of 1,000,000 packets.' out
 test "$(grep -c ' receives it$' out)" = 1000000
 tail -n 1 out | grep -qx 'Resending saved 3,100 of 3,100 packets.'
+
+# The sender forgets every 100ms. That loses no packet, and takes a discovery each time.
+awk 'BEGIN {
+  print "radio a 0 0\nradio b 50 0\nat 1ms send a b every 1ms until 1000s"
+  for (i = 100; i < 1000000; i += 100) print "at " i "ms forget a"
+}' | "$PROGRAM" > out
+grep -qx 'Delivered 1,000,000 of 1,000,000 packets.' out
+test "$(grep -c '^Discovery ' out)" = 10000
