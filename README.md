@@ -37,6 +37,7 @@ A closed pipe, as after `| head`, ends it quietly with 141.
 | `at 3s move ann 170 -300 over 2s` | A walk there, in a straight line. |
 | `at 7s crash ann` | It goes down, and loses its routes and the packets that it holds. |
 | `at 9s restart ann` | It comes back up. |
+| `at 9s forget ann` | It stays up, but forgets its routes and what it knows of breaks. |
 | `at 9s show ann` | Prints the routes that it remembers then. |
 
 Distances are whole meters, and times whole milliseconds. `#` begins a comment. The `at` lines can
@@ -96,6 +97,22 @@ many of the packets that were resent arrived:
 
     Resending saved 2 of 3 packets.
 
+## What a radio's memory is worth
+
+Run a scenario with and without a line such as `at 5s forget bob`, and compare the reports. Unlike a
+`restart`, that wipes the radio's memory without losing its packets.
+
+- **It forgets** its routes, the links that it distrusts, and the warnings that it has saved for its
+  next discovery. From then on it learns as usual, even a broken route that a packet still carries.
+  Other radios' memories are untouched.
+- **Its own work goes on.** It keeps its waiting packets, and each packet has as many resends left
+  as it had. Its searches keep their timing and their warnings, and its transmissions under way
+  finish with the routes that they have. It still knows which requests it has handled, so it never
+  forwards one twice.
+
+Forgetting transmits and prints nothing, and takes its turn among the lines of the same instant, in
+the order written. On a radio that's down it does nothing.
+
 ## What's proved, and what's tested
 
 Proved of one radio, whatever it hears and in whatever order. Most of the claims are on
@@ -103,11 +120,12 @@ Proved of one radio, whatever it hears and in whatever order. Most of the claims
 - **No loops.** No route, carried or remembered, names a radio twice.
 - **Breaks.** Right after a radio learns of a broken link, from its own failed hop, an error or a
   request's warning, none of its routes crosses that link in either direction. It distrusts the link
-  until it crashes or hears of a way across, and a packet that has yet to cross it doesn't count.
+  until it crashes, is told to forget or hears of a way across, and a packet that has yet to cross
+  it doesn't count.
 - **Memory.** A radio learns the route of every request, reply, error and packet that it hears, and
   makes up no others. It leaves out only what crosses a distrusted link ahead of a packet. Until it
-  crashes, it forgets only what crosses a link that has expired or that it learns is broken, and
-  keeps the part before that link.
+  crashes or is told to forget, it loses only what crosses a link that has expired or that it learns
+  is broken, and keeps the part before that link.
 - **Lifetime.** A link is renewed by just the two things above, each time for one lifetime by the
   radio's clock. When the radio is told the time, it forgets exactly the ways across links whose
   time is up. That causes no transmission, distrust or warning, and ends no distrust.
@@ -128,9 +146,12 @@ Proved of one radio, whatever it hears and in whatever order. Most of the claims
   the second uses one up. It has resends only for packets that it was given since it last crashed,
   and never more than are allowed.
 - **Warnings.** The first request of a discovery warns of exactly the links that the sender knows
-  have failed its packets since its last discovery or crash, including its own first hops.
+  have failed its packets since its last discovery, crash or `forget`, including its own first hops.
 - **Crashes.** A crash erases a radio's routes, searches, seen requests and pending warnings. Its
   discoveries never reuse a number.
+- **Forgetting.** A `forget` leaves a radio with no route, distrust or pending warning, so what it
+  later sends by, salvages by or replies from memory with has been learned since. It transmits
+  nothing, and leaves the radio's searches, waiting packets, resends and seen requests as they were.
 - **No silent loss.** A radio keeps each packet that it's given, transmits it, or notes why it's
   lost. It notes a delivery exactly when a packet reaches it as the end of its route.
 
@@ -150,16 +171,18 @@ Only tested, on examples and on random scenarios with jumps, walks and crashes:
 - Each try of a packet ends once, matches what went over the air, and never revisits a radio.
 - A packet is resent only after its last try was dropped, and never arrives twice.
 - Who hears each transmission, why a hop broke, and that relays' transmissions take 10ms.
-- Across a whole run, what the radios remember after each break and crash and as links expire, and
-  each route that they choose, agree with a plain model that reads the trace (src/memories.tests).
+- Across a whole run, what the radios remember after each break, crash and `forget` and as links
+  expire, and each route that they choose, agree with a plain model that reads the trace
+  (src/memories.tests).
+- A `forget` cuts off no transmission, and does nothing to a radio that's down.
 - Each flood's line in the report counts just the replies that answer it, going by their timing,
   even those that a crash cuts off (src/replies.tests).
 - The costs of each radio, and of each flood's request. They're compared with the trace only in runs
   without crashes, since a transmission that's cut off isn't traced.
 - In a network where nothing moves or crashes, a packet arrives exactly if a chain of radios leads
-  to its destination.
+  to its destination, even if radios forget.
 - In a network that has stopped changing, steady streams recover from their stale routes, with or
-  without a lifetime and resends.
+  without a lifetime and resends, and after radios forget the breaks.
 
 Only tested, on examples:
 - How a search widens, waits and gives up, and that its later requests repeat its warnings.
@@ -171,7 +194,7 @@ Checked at run time: that an envelope's hop is on its route, that a radio isn't 
 itself, and any index or arithmetic that isn't proved safe. The proofs are about calls that return,
 so they don't rule out a panic there. That a run ends at all is only tested.
 
-Without a lifetime, radios never forget a route that isn't cut, so a large, busy run slows down.
+Without a lifetime or `forget`, radios keep every route that isn't cut, so a large, busy run slows.
 With every radio walking, 50 radios and 6,000 packets took about half a second, and 1,000 radios and
 1,200 packets took 20 seconds and 160 MB. Crowds are slow too: searching for an unreachable radio
 among 400 that all hear each other took 4 seconds, and among 800, a minute. A lifetime can make a
