@@ -119,32 +119,34 @@ Proved of one radio, whatever it hears and in whatever order. Most of the claims
 `Radio.handle`.
 - **No loops.** No route, carried or remembered, names a radio twice.
 - **Breaks.** Right after a radio learns of a broken link, from its own failed hop, an error or a
-  request's warning, none of its routes crosses that link in either direction. It distrusts the link
-  until it crashes, is told to forget or hears of a way across, and a packet that has yet to cross
-  it doesn't count.
+  request's warning, none of its routes crosses that link in either direction. It then distrusts the
+  link, so a packet that has yet to cross the link can't teach it that way again. The distrust lasts
+  until it crashes, is told to forget or hears any other route across the link. That route may be
+  stale, as in an overheard reply from a relay's memory, so a radio can go back to a broken link.
 - **Memory.** A radio learns the route of every request, reply, error and packet that it hears, and
-  makes up no others. It leaves out only what crosses a distrusted link ahead of a packet. Until it
-  crashes or is told to forget, it loses only what crosses a link that has expired or that it learns
-  is broken, and keeps the part before that link.
-- **Lifetime.** A link is renewed by just the two things above, each time for one lifetime by the
-  radio's clock. When the radio is told the time, it forgets exactly the ways across links whose
-  time is up. That causes no transmission, distrust or warning, and ends no distrust.
+  makes up no others. It stops short only at a link that the same message calls broken, or at a
+  distrusted link that the packet has yet to cross. Until it crashes or is told to forget, it only
+  cuts a route at a link that has expired or that it learns is broken, and keeps the part before.
+- **Lifetime.** A link is renewed just when a message teaches it or the radio's own hop across it
+  works, each time for one lifetime. When the radio is told the time, it cuts its routes at exactly
+  the links whose time is up. That causes no transmission, distrust or warning, and ends no
+  distrust.
 - **Requests.** A radio forwards a request at most once between crashes, with just its name added,
   and never past its radius. It does forward or answer a new request that hasn't passed through it
   and has hops left.
 - **Replies.** A reply names the flood whose request the radio has just heard, whether it answers as
   the target or from memory. One that it passes on still names the same flood. A reply from memory
   offers a way that the radio remembers.
-- **Sending.** A packet leaves its sender by a shortest remembered route. A radio never goes on
-  searching for one that it has a route to, however it learned that, and the waiting packets leave.
+- **Sending.** A packet leaves its sender by a shortest remembered route. As soon as a radio has a
+  route to a destination, however it learned that, its search ends and the waiting packets leave.
 - **Salvage.** A relay whose hop fails salvages the packet whenever it remembers a way on that
   avoids the broken link and the radios that the packet has passed, and takes a shortest one. The
   new route has the same destination, and still begins with those radios. Salvaged or not, the relay
   sends an error back the way that the packet came, which tells truly whether it dropped the packet.
-- **Resending.** A sender takes a packet up again exactly when its first hop fails, or when an error
-  that says it was dropped reaches the sender as the end of its route and it has resends left. Only
-  the second uses one up. It has resends only for packets that it was given since it last crashed,
-  and never more than are allowed.
+- **Resending.** A sender tries a packet again in exactly two cases. Either its first hop fails,
+  which uses up no resend. Or an error addressed to the sender says that it was dropped, and it has
+  a resend left, which that uses up. A packet never has more resends than are allowed, and has none
+  once its sender has crashed.
 - **Warnings.** The first request of a discovery warns of exactly the links that the sender knows
   have failed its packets since its last discovery, crash or `forget`, including its own first hops.
 - **Crashes.** A crash erases a radio's routes, searches, seen requests and pending warnings. Its
@@ -157,7 +159,7 @@ Proved of one radio, whatever it hears and in whatever order. Most of the claims
 
 Those proofs stop at the radio: it's handed an event, and answers with transmissions, timers and
 notes. That the network hands it the right settings and events, tells it the time before each event
-and `show`, and carries out its answers, is only tested.
+and `show`, and carries out its answers, is only tested. Nothing proves that a packet gets through.
 
 Also proved:
 - **The limit.** No scenario that's accepted has more than 1,000,000 packets, and packets are only
@@ -181,13 +183,16 @@ Only tested, on examples and on random scenarios with jumps, walks and crashes:
   without crashes, since a transmission that's cut off isn't traced.
 - In a network where nothing moves or crashes, a packet arrives exactly if a chain of radios leads
   to its destination, even if radios forget.
-- In a network that has stopped changing, steady streams recover from their stale routes, with or
-  without a lifetime and resends, and after radios forget the breaks.
+- In a network that has stopped changing, streams with a packet every 10ms to 70ms recover from
+  their stale routes, with or without a lifetime and resends, and after radios forget the breaks.
+  But not every stream does: with a lifetime, or a radio that keeps forgetting, a slower one can go
+  on losing packets for ever (REVIEWS.md, bug 1).
 
 Only tested, on examples:
-- How a search widens, waits and gives up, and that its later requests repeat its warnings.
+- How a search starts, widens, waits and gives up, and that its later requests repeat its warnings.
 - The route that a reply carries, and that the target answers every copy of a request.
 - Of equally short routes, the newest is chosen. Neither renewal nor expiry makes a route newer.
+  But a route that's cut at a break then counts as the newest (REVIEWS.md, bug 2).
 - Reading the scenario, the report's words and the exit codes.
 
 Checked at run time: that an envelope's hop is on its route, that a radio isn't handed a packet for
