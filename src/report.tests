@@ -1100,3 +1100,90 @@ test "a relay passes on a reply and a packet across a link that it goes on distr
 
     """
 }
+
+test "an error doesn't bring back a broken link that it hasn't crossed" {
+  text = """
+    radio s 0 0
+    radio a 100 0
+    radio b 200 0
+    radio c 300 0
+    radio d 400 0
+    radio e 500 0
+    radio h 100 -100
+    radio g 0 -900
+    at 0s send s e
+    at 1s move g 0 -100
+    at 5s crash e
+    at 6s send s e
+    at 6.011s move s -10 -10
+    at 6.011s send s a
+    at 6.08s show h
+    at 7s show h
+    at 8s send h s
+    """
+  expect report_of(text) == """
+    Packet 1, s to e: delivered in 320ms, over 5 hops
+       0.000s  s has no route, and waits for discovery 1
+       0.270s  s sends it by s > a > b > c > d > e
+       0.280s  a relays it
+       0.290s  b relays it
+       0.300s  c relays it
+       0.310s  d relays it
+       0.320s  e receives it
+
+    Packet 2, s to e: not delivered
+       6.000s  s sends it by s > a > b > c > d > e
+       6.010s  a relays it
+       6.020s  b relays it
+       6.030s  c relays it
+       6.040s  d relays it
+       6.050s  the hop d > e breaks: e is down
+       6.050s  d drops it: it knows no substitute route
+
+    Packet 3, s to a: delivered in 110ms, over 3 hops
+       6.011s  s sends it by s > a
+       6.021s  the hop s > a breaks: a is out of range
+       6.021s  s has no route, and waits for discovery 2
+       6.091s  s sends it by s > g > h > a
+       6.101s  g relays it
+       6.111s  h relays it
+       6.121s  a receives it
+
+    Packet 4, h to s: delivered in 20ms, over 2 hops
+       8.000s  h sends it by h > g > s
+       8.010s  g relays it
+       8.020s  s receives it
+
+    Discovery 1, s for e: found s > a > b > c > d > e in 270ms, at a cost of 19 transmissions
+       0.000s  radius 1: 1 for the request, 0 for replies
+       0.030s  radius 2: 2 for the request, 0 for replies
+       0.080s  radius 4: 5 for the request, 0 for replies
+       0.170s  radius 7: 6 for the request, 5 for replies
+
+    Discovery 2, s for a: found s > g > h > a in 70ms, at a cost of 5 transmissions
+       6.021s  radius 1: 1 for the request, 0 for replies
+       6.051s  radius 2: 2 for the request, 2 for replies
+
+    At 6.080s, h remembers 2 routes
+      h > a > b > c > d > e
+      h > g > s
+
+    At 7.000s, h remembers 2 routes
+      h > a > b > c > d
+      h > g > s
+
+    Transmissions  packets  requests  replies  errors
+      s                  4         6        0       0
+      a                  2         3        1       1
+      b                  2         2        1       1
+      c                  2         2        1       1
+      d                  2         1        1       1
+      e                  0         0        1       0
+      h                  2         2        1       0
+      g                  2         1        1       0
+
+    Delivered 3 of 4 packets.
+    Carrying packets took 16 transmissions, discovery 24, and reporting breaks 4.
+
+    """
+}
