@@ -30,21 +30,27 @@ fn Mind.age(edit self, now: Duration, lifetime: Duration?) {
 }
 
 // Follows a route from the speaker to each of its ends. If that leads to the listener itself, the
-// way starts again from there. Returns the ways that it's taught.
-fn Mind.overhear(edit self, listener: RadioId, speaker: RadioId, route: [RadioId]) -> List<Way> {
+// way starts again from there. A way stops at a link that's still broken. Returns the ways that
+// it's taught.
+fn Mind.overhear(edit self, listener: RadioId, sent: Transmission, route: [RadioId]) -> List<Way> {
   var taught = List<Way>()
   for step in [-1, 1] {
     var way: Way = [listener]
-    var position: Int = route.find(speaker) else panic("a speaker is on its route")
+    var position: Int = route.find(sent.speaker) else panic("a speaker is on its route")
     while route.get(position) is some(next) {
       if next == listener { way.clear() }
       way.push(next)
       if way.size > 1 {
-        @ways.add(way)
-        taught.push(way)
         previous = way[way.size - 2]
-        @broken.swap_remove((previous, next))
-        @broken.swap_remove((next, previous))
+        if @broken.has((previous, next)) and is_evidence(sent, listener, previous, next) {
+          @broken.swap_remove((previous, next))
+          @broken.swap_remove((next, previous))
+        }
+
+        if every i in 1..way.size { not @broken.has((way[i - 1], way[i])) } {
+          @ways.add(way)
+          taught.push(way)
+        }
       }
 
       position += step
@@ -60,17 +66,24 @@ fn Mind.cut(edit self, link: Link) {
   @broken.extend([(link.from, link.to), (link.to, link.from)])
 }
 
-// The broken links that a packet names, beyond the last radio that this one knows it has reached.
-fn Mind.doubts(self, listener: RadioId, sent: Transmission) -> List<Link> {
-  :envelope(Envelope { route, hop, body: :packet(_) }) = sent.message else return []
-  var doubts = List<Link>()
-  for i in hop + 1..route.radios.size {
-    (from, to) = (route.radios[i - 1], route.radios[i])
-    is_just_heard = from == sent.speaker and to == listener
-    if @broken.has((from, to)) and not is_just_heard { doubts.push(Link { from, to }) }
+// Whether the message has come to the listener over the link between a and b, or is the answer that
+// it asked for.
+fn is_evidence(sent: Transmission, listener: RadioId, a: RadioId, b: RadioId) -> Bool {
+  var journey = List<RadioId>()
+  match sent.message {
+    :request(request) => journey.extend(request.path.radios)
+    :envelope(Envelope { route, hop, body }) => {
+      is_for_listener = route.radios[hop + 1] == listener
+      if body is :reply(id, _) and id.discovery.sender == listener and is_for_listener {
+        return true
+      }
+
+      journey.extend(route.radios[..hop + 1])
+    }
   }
 
-  doubts
+  journey.push(listener)
+  (any i in 1..journey.size { [journey[i - 1], journey[i]].sorted() == [a, b].sorted() })
 }
 
 // The shortest routes to the target, for a packet that has passed these radios before this one.
@@ -173,9 +186,8 @@ fn Model.carry(edit self, sent: Transmission) {
   for listener in sent.listeners {
     edit mind = @minds[listener]
     mind.age(sent.time, @lifetime)
-    doubts = mind.doubts(listener, sent)
-    taught = mind.overhear(listener, sent.speaker, route.radios)
-    for link in warnings(sent) + doubts { mind.cut(link) }
+    taught = mind.overhear(listener, sent, route.radios)
+    for link in warnings(sent) { mind.cut(link) }
     for way in taught {
       if mind.ways.has(way) { mind.renew(way[way.size - 2], way[way.size - 1], sent.time) }
     }

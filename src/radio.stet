@@ -116,23 +116,36 @@ spec fn is_reported_broken(way: [RadioId], event: Event) -> Bool {
   }
 }
 
-// Whether the link is one of the envelope's remaining hops, for all that the listener can tell.
-spec fn has_yet_to_cross(envelope: Envelope, link: Link, listener: RadioId) -> Bool {
-  (any hop in envelope.hop..envelope.route.hops() {
-    link == envelope.route.link(hop) and not (hop == envelope.hop and link.to == listener)
-  })
+// Whether that very message has crossed the link, on its way to its speaker or from there to the
+// listener.
+spec fn has_crossed(message: Message, link: Link, listener: RadioId) -> Bool {
+  match message {
+    :request(request) =>
+      crosses(request.path.radios, link) or link.joins(request.path.last(), listener)
+    :envelope(envelope) => crosses(envelope.route.radios[..envelope.hop + 1], link)
+      or link.joins(envelope.speaker(), listener)
+  }
 }
 
-spec fn lies_ahead(event: Event, link: Link, listener: RadioId) -> Bool {
-  event is :heard(:envelope(heard))
-    and heard.body is :packet(_)
-    and has_yet_to_cross(heard, link, listener)
+// Whether a reply arrives, on its last hop, at the radio that asked, and its route has the link.
+spec fn offers(message: Message, link: Link, asker: RadioId) -> Bool {
+  message is :envelope(envelope)
+    and envelope.body is :reply(_, found)
+    and envelope.addressee() == asker
+    and envelope.route.last() == asker
+    and crosses(found.radios, link)
 }
 
-// Whether the way crosses a distrusted link that lies ahead of a packet.
+// The two things that can end distrust of a link.
+spec fn vouches_for(event: Event, link: Link, listener: RadioId) -> Bool {
+  event is :heard(message)
+    and (has_crossed(message, link, listener) or offers(message, link, listener))
+}
+
+// Whether the way crosses a distrusted link that the event doesn't vouch for.
 spec fn Radio.doubts(self, way: [RadioId], event: Event) -> Bool {
   (any link: Link {
-    @cache.distrusts(link) and lies_ahead(event, link, @id) and crosses(way, link)
+    @cache.distrusts(link) and not vouches_for(event, link, @id) and crosses(way, link)
   })
 }
 
@@ -244,10 +257,11 @@ pub fn Radio.handle(edit self, event: Event) -> Output {
     if reports_break(event, link) { @cache.avoids(link) }
   }
 
-  // It goes on distrusting that link, however many packets are still on their way to it.
+  // Until it crashes or forgets, it goes on distrusting that link and remembers no way across it,
+  // unless a message has crossed the link or a reply to its own discovery offers it.
   claim every link: Link {
-    if reports_break(event, link)
-        or ((old @cache).distrusts(link) and lies_ahead(event, link, @id)) {
+    is_still_broken = (old @cache).distrusts(link) and not vouches_for(event, link, @id)
+    if reports_break(event, link) or (is_still_broken and not wipes_memory(event)) {
       @cache.distrusts(link) and @cache.avoids(link)
     }
   }
@@ -268,8 +282,8 @@ pub fn Radio.handle(edit self, event: Event) -> Output {
   }
 
   // It remembers what it knew and what it has just heard, but for ways across a reported break, a
-  // distrusted link ahead of a packet, or an expired link. It forgets nothing else, and makes
-  // nothing up.
+  // link that it still distrusts, or an expired link. It forgets nothing else, and makes nothing
+  // up.
   claim if not wipes_memory(event) {
     every way: List<RadioId> {
       @cache.knows(way)
@@ -795,6 +809,13 @@ fn Radio.hear_request(edit self, request: Request, edit out: Output) {
   } else if path.hops() < request.radius {
     out.requests.push(Request { ..request, path })
   }
+}
+
+// Whether the link is one of the envelope's remaining hops, for all that the listener can tell.
+spec fn has_yet_to_cross(envelope: Envelope, link: Link, listener: RadioId) -> Bool {
+  (any hop in envelope.hop..envelope.route.hops() {
+    link == envelope.route.link(hop) and not (hop == envelope.hop and link.to == listener)
+  })
 }
 
 // The links that it takes to be broken, whatever the envelope's route says. A packet may have left
