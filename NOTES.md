@@ -1,9 +1,8 @@
 # Notes
 
 ## Open questions about the spec
-- Should `forget` also wipe which requests a radio has already handled, as a restart does? The radio
-  stays up, so it could then forward a request twice, against SPEC.md and rule 3. So it keeps that
-  record, and goes on ignoring later copies of a request, whether or not it forwarded the first.
+- Rule 18 says "has since crossed", but a message doesn't tell when it crossed a link. So one that
+  crossed just before the break, and is heard after the news of it, ends distrust too.
 
 ## What must always hold
 1. No packet's route names a radio twice, even after salvage.
@@ -15,12 +14,13 @@
 6. If nothing moves or crashes, a packet is delivered whenever a chain of radios leads to its
    destination.
 7. A radio remembers every route that it hears, until a broken or expired link cuts it or the radio
-   crashes or forgets. But a packet teaches it no way across a link that's still ahead, and that it
-   believes is broken.
+   crashes or forgets. But a packet, reply or error teaches each of its routes only up to the first
+   link that the radio still distrusts. A relay passes it on unchanged all the same.
 8. A relay whose hop fails a packet sends an error toward the sender, and salvages the packet
    whenever it remembers a usable substitute. The error tells whether it did.
-9. Once nothing moves or crashes any more, a steady stream of packets stops using broken routes, and
-   gets through whenever a chain of radios leads to its destination.
+9. Once nothing moves, crashes or forgets any more, a steady stream of packets, however slow, stops
+   using broken routes, with or without a lifetime. It gets through whenever a chain of radios leads
+   to its destination.
 10. Each transmission of a reply is charged to the flood that it answers, also when a relay answers
     from memory.
 11. A scenario with more than 1,000,000 packets is refused before anything is simulated, at the
@@ -35,7 +35,10 @@
 16. After a `forget`, a radio shows, sends by, salvages by and replies from memory with only what it
     has learned since. It has no distrust or saved warning from before.
 17. Forgetting is no break and no crash. It transmits nothing, loses no packet, ends no search, and
-    neither uses up a resend nor gives one back.
+    neither uses up a resend nor gives one back. The radio keeps its record of handled requests, and
+    goes on ignoring later copies of one, whether or not it forwarded the first.
+18. Until it crashes or forgets, a radio remembers no way across a link that it knows broke, unless a
+    message has since crossed that link or a reply to its own discovery has offered it.
 
 ## Other rules
 - A request's radius stops doubling at one less than the number of radios, which no route can
@@ -54,9 +57,10 @@
 - A message renews the links of each route that it teaches, up to the first that the radio still
   distrusts afterwards. A hop that works renews its link, but teaches no route and ends no distrust.
 - Links work both ways, so a break cuts routes in both directions, for everyone who hears of it.
-- A radio distrusts a broken link until it hears a message that has crossed the link or a reply that
-  offers it, or it crashes or forgets. A packet that has yet to cross the link doesn't count. A
-  reply from a relay's memory does, since links come back.
+- A message ends distrust of a link that it teaches if that very message has crossed the link. The
+  hop from its speaker to the hearer counts. A message that also calls the link broken ends nothing.
+- A reply that arrives, on its last hop, at the radio that asked is believed whole, even if the
+  search is over. If that radio overhears it on an earlier hop, it's like any other message.
 - A salvaged packet never goes back through a radio that it has passed on that try, even if it's
   then dropped.
 - A sender whose first hop fails keeps the packet, and tries another route or a discovery. That uses

@@ -1,5 +1,5 @@
 // What goes over the air.
-import ./route { Link, RadioId, Route }
+import ./route { Link, RadioId, Route, crosses }
 
 // How long one transmission takes.
 pub const hop_time = 10ms
@@ -40,5 +40,26 @@ pub fn Envelope.speaker(self) -> RadioId { @route.radios[@hop] }
 pub fn Envelope.addressee(self) -> RadioId { @route.radios[@hop + 1] }
 
 pub fn Envelope.link(self) -> Link { @route.link(@hop) }
+
+// The route that it teaches. A reply retraces the start of the route that it carries, so that one
+// says it all.
+pub fn Envelope.lesson(self) -> read Route {
+  match @body {
+    :packet(_) | :error(_, _, _) => @route
+    :reply(_, found) => found
+  }
+}
+
+// Whether it's on its last hop, and that's to this radio.
+pub fn Envelope.arrives_at(self, radio: RadioId) -> Bool {
+  @addressee() == radio and @route.last() == radio
+}
+
+// Whether the link is behind it, or is the one over which the listener hears it.
+pub fn Envelope.came_over(self, link: Link, listener: RadioId) -> Bool {
+  claim result == (crosses(@route.radios[..@hop + 1], link) or link.joins(@speaker(), listener))
+
+  link.joins(@speaker(), listener) or (@route.find_link(link) is some(hop) and hop < @hop)
+}
 
 pub type Message = request(Request) | envelope(Envelope)

@@ -622,9 +622,9 @@ fn Radio.expire(edit self, now: Duration) {
   }
 }
 
-// Learns what a speaker's route teaches, cuts every route at each of the breaks, and renews what's
-// left of the lesson.
-fn Radio.learn(edit self, route: Route, speaker: RadioId, breaks: [Link]) {
+// Learns what a speaker's route teaches, short of the links that it doubts. Then it cuts every
+// route at each of the breaks, and renews what's left of the lesson.
+fn Radio.learn(edit self, route: Route, speaker: RadioId, doubts: Set<LinkKey>, breaks: [Link]) {
   claim every way: List<RadioId> {
     @cache.knows(way)
       == (((old @cache).knows(way) or (way.size > 1 and route.teaches(way, speaker, @id)))
@@ -656,7 +656,11 @@ fn Radio.learn(edit self, route: Route, speaker: RadioId, breaks: [Link]) {
     }
   }
 
-  fragments = route.fragments(speaker, listener: @id)
+  var fragments = route.fragments(speaker, listener: @id)
+  if not doubts.is_empty() {
+    fragments = fragments.map(fragment => fragment.before_any(doubts) else fragment)
+  }
+
   @cache.take_in(fragments, breaks)
   @expiry.renew_trusted(fragments, @cache)
 }
@@ -689,7 +693,7 @@ fn Radio.send(edit self, packet: PacketId, target: RadioId, edit out: Output) {
 // Sends a packet again if this is word for its sender that it was dropped, and it has resends left.
 fn Radio.resend(edit self, envelope: Envelope, edit out: Output) {
   :error(_, packet, :dropped) = envelope.body else return
-  if envelope.addressee() != @id or envelope.route.last() != @id { return }
+  if not envelope.arrives_at(@id) { return }
 
   Outgoing { target, resends } = @outgoing.get(packet) else return
   if resends >= @max_resends { return }
@@ -793,7 +797,7 @@ fn Radio.hear_request(edit self, request: Request, edit out: Output) {
         and not any link in request.broken { crosses(way, link) })
   }
 
-  @learn(request.path, request.path.last(), request.broken)
+  @learn(request.path, request.path.last(), doubts: Set(), request.broken)
   path = request.path.extended(@id) else return
 
   // The target answers every copy, so that the sender and the relays have spare routes.
@@ -811,48 +815,25 @@ fn Radio.hear_request(edit self, request: Request, edit out: Output) {
   }
 }
 
-// Whether the link is one of the envelope's remaining hops, for all that the listener can tell.
-spec fn has_yet_to_cross(envelope: Envelope, link: Link, listener: RadioId) -> Bool {
-  (any hop in envelope.hop..envelope.route.hops() {
-    link == envelope.route.link(hop) and not (hop == envelope.hop and link.to == listener)
-  })
-}
+// The links of the envelope's lesson that it goes on distrusting. A route may be older than the
+// news of a break, so it's no evidence for hops that the envelope hasn't made. But links come back,
+// so a radio believes the answer to its own discovery.
+fn Radio.doubts_about(self, envelope: Envelope) -> Set<LinkKey> {
+  var doubts = Set<LinkKey>()
+  if envelope.body is :reply(_, _) and envelope.arrives_at(@id) { return doubts }
 
-// The links that it takes to be broken, whatever the envelope's route says. A packet may have left
-// before its sender heard of a break, so it's no evidence for the hops that it has yet to make.
-fn Radio.breaks_in(self, envelope: Envelope) -> List<Link> {
-  claim match envelope.body {
-    :error(broken, _, _) => result == [broken]
-    :reply(_, _) => result.is_empty()
-    :packet(_) => every link: Link {
-      result.has(link) == (@cache.distrusts(link) and has_yet_to_cross(envelope, link, @id))
-    }
+  lesson = envelope.lesson()
+  for hop in 0..lesson.hops() {
+    link = lesson.link(hop)
+    if @cache.distrusts(link) and not envelope.came_over(link, @id) { doubts.add(link.key()) }
   }
 
-  match envelope.body {
-    :error(broken, _, _) => [broken]
-    :reply(_, _) => []
-    :packet(_) => {
-      hops_made = if envelope.addressee() == @id { envelope.hop + 1 } else { envelope.hop }
-      var breaks = List<Link>()
-      for hop in hops_made..envelope.route.hops() {
-        link = envelope.route.link(hop)
-        if @cache.distrusts(link) { breaks.push(link) }
-      }
-
-      breaks
-    }
-  }
+  doubts
 }
 
 fn Radio.hear_envelope(edit self, envelope: Envelope, edit out: Output) {
-  // A reply retraces the start of the route that it carries, so that one says it all.
-  lesson = match envelope.body {
-    :packet(_) | :error(_, _, _) => envelope.route
-    :reply(_, found) => found
-  }
-
-  @learn(lesson, envelope.speaker(), @breaks_in(envelope))
+  breaks: List<Link> = if envelope.body is :error(broken, _, _) { [broken] } else { [] }
+  @learn(envelope.lesson(), envelope.speaker(), @doubts_about(envelope), breaks)
   if envelope.addressee() != @id { return }
 
   has_arrived = envelope.route.last() == @id

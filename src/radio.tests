@@ -135,19 +135,42 @@ test "only its addressee knows that a packet is getting across a broken link" {
   expect bystander.route_to(0) == route_of([5, 2, 1, 0]) and bystander.route_to(3) is none
 }
 
-test "a link is believed again once a message has crossed it, a reply offers it, or after a crash" {
+// Radio 5 asked, and 1 answers from memory with a way across 2 > 3.
+fn stale_reply(route: [RadioId], hop: Size) -> Envelope {
+  asked = RequestId { discovery: DiscoveryId { sender: 5, number: 0 }, attempt: 0 }
+  envelope_on(route, hop, :reply(asked, route_of(route.reversed() + [2, 3, 9])))
+}
+
+test "a link is believed again once a message crosses it, its own reply offers it, or it crashes" {
   var radio = warned_radio(5)
   _ = radio.handle(
     each(
       Event.heard(:request(request_by([0, 3, 2]))),
       Event.heard(:envelope(envelope_on([2, 3, 4], 1))),
-      Event.heard(:envelope(envelope_on([1, 0], 0, :reply(first_request, route_of([0, 1, 2, 3]))))),
+      Event.heard(
+        :envelope(envelope_on([2, 3, 4], 1, :error(Link { from: 2, to: 6 }, 6, :dropped)))
+      ),
+      Event.heard(:envelope(envelope_on([3, 2, 0], 1, :reply(first_request, route_of([0, 2, 3]))))),
+      Event.heard(:envelope(stale_reply([1, 4, 5], 1))),
       Event.crashed,
     )
   )
 
   _ = radio.gets(envelope_on([1, 2, 3, 9], 0))
   expect radio.route_to(9) == route_of([5, 1, 2, 3, 9])
+}
+
+test "a reply only teaches the way as far as a broken link, until it reaches the radio that asked" {
+  // Its relay, a bystander, and the asker, which overhears it a hop early.
+  var radio = warned_radio(each(4, 6, 5))
+  _ = radio.gets(stale_reply([1, 4, 5], 0))
+  expect radio.route_to(3) is none and radio.route_to(9) is none and radio.route_to(2) is not none
+}
+
+test "hearing a radio ends distrust of the link to it, whoever the message is for" {
+  var radio = warned_radio(3)
+  _ = radio.gets(envelope_on([1, 2, 4], 1))
+  expect radio.route_to(4) == route_of([3, 2, 4])
 }
 
 test "a sender whose first hop fails tries its other route, and then a discovery" {
