@@ -27,6 +27,19 @@ fn reachable_from(start: Int, places: [Place]) -> List<Int> {
   reached
 }
 
+// `places` has where the radios end up.
+fn check_settled(text: Str, places: [Place], since: Duration) {
+  reachable = List.filled_by(radio_count, id => reachable_from(id, places))
+  for journey in network.run(scenario.parse(text)).journeys {
+    if journey.start < since { continue }
+    is_reachable = reachable[journey.from].has(journey.to)
+    expect journey.entries.any(entry => entry.step is :delivered) == is_reachable
+    if is_reachable {
+      expect not journey.entries.any(entry => entry.step is :hop_broke(_, _))
+    }
+  }
+}
+
 fn check_recovery(seed: u32, settings: Str = "", forgets: Size = 0) {
   var rng = random.new(seed), text = "{settings}\n", places = List<Place>()
   for id in 0..radio_count {
@@ -61,15 +74,7 @@ fn check_recovery(seed: u32, settings: Str = "", forgets: Size = 0) {
   }
 
   // 4s is time for dozens of errors and discoveries.
-  reachable = List.filled_by(radio_count, id => reachable_from(id, places))
-  for journey in network.run(scenario.parse(text)).journeys {
-    if journey.start < 24s { continue }
-    is_reachable = reachable[journey.from].has(journey.to)
-    expect journey.entries.any(entry => entry.step is :delivered) == is_reachable
-    if is_reachable {
-      expect not journey.entries.any(entry => entry.step is :hop_broke(_, _))
-    }
-  }
+  check_settled(text, places, since: 24s)
 }
 
 test "once the network is still, steady streams get through wherever a chain leads" (seed: u32) {
@@ -89,4 +94,32 @@ test "they recover with resends too, alone or with a lifetime" (seed: u32, choic
 
 test "they recover though radios forget the breaks" (seed: u32) {
   check_recovery(seed, forgets: 60)
+}
+
+// Streams so slow that their routes may expire between packets, so that senders keep asking, and
+// stale routes keep being offered and overheard.
+test "slow streams recover too, once nothing moves or forgets any more" (seed: u32) {
+  var rng = random.new(seed), text = "", places = List<Place>()
+  if rng.chance(0.8) { text.add("lifetime {5 + rng.below(60)}s\n") }
+  if rng.chance(0.3) { text.add("resends {1 + rng.below(3)}\n") }
+  for id in 0..radio_count {
+    place = random_place(edit rng)
+    text.add("radio r{id} {place.x} {place.y}\n")
+    places.push(place)
+  }
+
+  for _ in 0..2 + rng.below(4) {
+    from = rng.below(radio_count)
+    send = "send r{from} r{(from + 1 + rng.below(radio_count - 1)) % radio_count}"
+    text.add("at {rng.below(30)}s {send} every {20 + 10 * rng.below(5)}s until 900s\n")
+  }
+
+  for change in 0..3 {
+    id = rng.below(radio_count)
+    places[id] = random_place(edit rng)
+    text.add("at {30 + 10 * change}s move r{id} {places[id].x} {places[id].y}\n")
+    text.add("at {30 + rng.below(90)}s forget r{rng.below(radio_count)}\n")
+  }
+
+  check_settled(text, places, since: 720s)
 }
