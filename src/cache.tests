@@ -1,4 +1,4 @@
-import ./helpers { route_of }
+import ./helpers { Ages, route_of }
 
 fn cache_of(routes: [List<RadioId>]) -> Cache {
   var cache = Cache()
@@ -63,7 +63,7 @@ fn has_hop(radios: [RadioId], a: RadioId, b: RadioId) -> Bool {
 
 // The model spells out every beginning of every route, so a cut only has to drop some of them.
 test "agrees with a plain list of everything that's known" (steps: List<Step>, passed: Other) {
-  var cache = Cache(), known = List<List<RadioId>>()
+  var cache = Cache(), known = List<List<RadioId>>(), ages = Ages {}
   for step in steps {
     match step {
       :learn(others) => {
@@ -71,6 +71,7 @@ test "agrees with a plain list of everything that's known" (steps: List<Step>, p
         for other in others {
           radios.push_unique(other)
           known.push(radios)
+          ages.learn(radios)
         }
 
         cache.learn(route_of(radios))
@@ -78,22 +79,28 @@ test "agrees with a plain list of everything that's known" (steps: List<Step>, p
       :cut(from, to) => {
         cache.cut(Link { from, to })
         known.retain(radios => not has_hop(radios, from, to))
+        ages.cut((a, b) => has_hop([a, b], from, to))
       }
       :cut_first_hop(to) => {
         cache.cut(Link { from: 0, to })
         known.retain(radios => not has_hop(radios, 0, to))
+        ages.cut((a, b) => has_hop([a, b], 0, to))
       }
       :forget(hops) => {
         cache.forget(Set.of(hops.map(((from, to)) => Link { from, to }.key())))
         known.retain(radios => not hops.any(((from, to)) => has_hop(radios, from, to)))
+        ages.cut((a, b) => hops.any(((from, to)) => has_hop([a, b], from, to)))
       }
     }
 
+    expect cache.routes.map(route => route.radios) == ages.routes
     for target in 1..=4 {
       ways = known.filter(radios => radios.last() == target and not radios.has(passed))
       found = cache.complete(route_of([passed, 0]), target)
       expect found.map(whole => Int(whole.hops())) == ways.map(way => Int(way.size)).min()
-      if found is some(whole) { expect ways.has(copy whole.radios[1..]) }
+      if found is some(whole) {
+        expect copy whole.radios[1..] == ages.newest(ways.filter(way => way.size == whole.hops()))
+      }
     }
   }
 }

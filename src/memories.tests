@@ -1,5 +1,6 @@
 // A plain model of what every radio remembers, which only reads the scenario and the trace. In
 // random runs, it's compared with what `show` finds, and with each route that a radio chooses.
+import ./helpers { Ages }
 import ./history { History, Snapshot, Transmission }
 import ./messages { Envelope, PacketId }
 import ./network
@@ -14,6 +15,7 @@ type Way = List<RadioId>
 // `broken` has each link in both directions, until the radio knows a way across it again.
 data Mind {
   ways: Set<Way> = Set(),
+  ages: Ages = Ages {},
   broken: Set<(RadioId, RadioId)> = Set(),
   renewed: Map<(RadioId, RadioId), Duration> = Map(),  // in both directions too
   waiting: List<PacketId> = [],
@@ -27,6 +29,11 @@ fn Mind.renew(edit self, a: RadioId, b: RadioId, now: Duration) {
 fn Mind.age(edit self, now: Duration, lifetime: Duration?) {
   limit = lifetime else return
   @ways.retain(way => every i in 1..way.size { now - @renewed[(way[i - 1], way[i])] < limit })
+  for instant in Set.of(@renewed.values()).keys().sorted() {
+    if now - instant >= limit { @ages.cut((a, b) => @renewed[(a, b)] == instant) }
+  }
+
+  @renewed.retain((_, instant) => now - instant < limit)
 }
 
 // Follows a route from the speaker to each of its ends. If that leads to the listener itself, the
@@ -49,6 +56,7 @@ fn Mind.overhear(edit self, listener: RadioId, sent: Transmission, route: [Radio
 
         if every i in 1..way.size { not @broken.has((way[i - 1], way[i])) } {
           @ways.add(way)
+          @ages.learn(way)
           taught.push(way)
         }
       }
@@ -60,10 +68,15 @@ fn Mind.overhear(edit self, listener: RadioId, sent: Transmission, route: [Radio
   taught
 }
 
-fn Mind.cut(edit self, link: Link) {
-  ends = [link.from, link.to]
-  @ways.retain(way => not (any i in 1..way.size { ends.has(way[i - 1]) and ends.has(way[i]) }))
-  @broken.extend([(link.from, link.to), (link.to, link.from)])
+fn Mind.cut(edit self, links: [Link]) {
+  if links.is_empty() { return }
+  for link in links {
+    ends = [link.from, link.to]
+    @ways.retain(way => not (any i in 1..way.size { ends.has(way[i - 1]) and ends.has(way[i]) }))
+    @broken.extend([(link.from, link.to), (link.to, link.from)])
+  }
+
+  @ages.cut((a, b) => @broken.has((a, b)))
 }
 
 // Whether the message has come to the listener over the link between a and b, or is the answer that
@@ -86,11 +99,13 @@ fn is_evidence(sent: Transmission, listener: RadioId, a: RadioId, b: RadioId) ->
   (any i in 1..journey.size { [journey[i - 1], journey[i]].sorted() == [a, b].sorted() })
 }
 
-// The shortest routes to the target, for a packet that has passed these radios before this one.
-fn Mind.best_routes(self, passed: [RadioId], target: RadioId) -> List<Way> {
-  usable = @ways.filter(way => way.last() == target and not way.any(radio => passed.has(radio)))
+// The newest shortest route to the target, for a packet that has passed these radios before this
+// one.
+fn Mind.best_route(self, passed: [RadioId], target: RadioId) -> Way? {
+  usable =
+    @ways.keys().filter(way => way.last() == target and not way.any(radio => passed.has(radio)))
   shortest = usable.map(way => way.size).min()
-  usable.filter(way => way.size == shortest).map(way => passed + way)
+  @ages.newest(usable.filter(way => way.size == shortest)).map(way => passed + way)
 }
 
 // The links that a transmission tells its listeners are broken.
@@ -120,7 +135,7 @@ fn Model.steps_at(self, packet: PacketId, now: Duration) -> List<Step> {
   @record.journeys[packet].entries.filter(entry => entry.time == now).map(entry => entry.step)
 }
 
-// A packet waits just as long as its sender knows no route, and then leaves by a shortest one.
+// A packet waits just as long as its sender knows no route, and then leaves by the best one.
 fn Model.release(edit self, radio: RadioId, now: Duration) {
   for packet in @minds[radio].waiting.take() {
     journey = @record.journeys[packet]
@@ -128,12 +143,11 @@ fn Model.release(edit self, radio: RadioId, now: Duration) {
       continue
     }
 
-    best = @minds[radio].best_routes([], journey.to)
-    if best.is_empty() {
-      @minds[radio].waiting.push(packet)
-    } else {
-      expect @steps_at(packet, now).any(step => step is :sent(route) and best.has(route.radios))
+    if @minds[radio].best_route([], journey.to) is some(best) {
+      expect @steps_at(packet, now).any(step => step is :sent(route) and route.radios == best)
       @choices += 1
+    } else {
+      @minds[radio].waiting.push(packet)
     }
   }
 }
@@ -154,6 +168,8 @@ fn Model.perform(edit self, cue: Cue) {
     :show(radio) => {
       @minds[radio].age(cue.time, @lifetime)
       expect ways_in(@record.snapshots[@snapshots]) == @minds[radio].ways
+      expect @record.snapshots[@snapshots].routes.map(route => route.radios)
+        == @minds[radio].ages.routes
       @snapshots += 1
     }
     :move(_, _, _) => {}
@@ -187,7 +203,7 @@ fn Model.carry(edit self, sent: Transmission) {
     edit mind = @minds[listener]
     mind.age(sent.time, @lifetime)
     taught = mind.overhear(listener, sent, route.radios)
-    for link in warnings(sent) { mind.cut(link) }
+    mind.cut(warnings(sent))
     for way in taught {
       if mind.ways.has(way) { mind.renew(way[way.size - 2], way[way.size - 1], sent.time) }
     }
@@ -208,7 +224,7 @@ fn Model.carry(edit self, sent: Transmission) {
 fn Model.recover(edit self, envelope: Envelope, now: Duration) {
   radios = envelope.route.radios
   speaker = radios[envelope.hop]
-  @minds[speaker].cut(Link { from: speaker, to: radios[envelope.hop + 1] })
+  @minds[speaker].cut([Link { from: speaker, to: radios[envelope.hop + 1] }])
   :packet(packet) = envelope.body else return
   if envelope.hop == 0 {
     @minds[speaker].waiting.push(packet)
@@ -216,13 +232,12 @@ fn Model.recover(edit self, envelope: Envelope, now: Duration) {
     return
   }
 
-  best = @minds[speaker].best_routes(radios[..envelope.hop], @record.journeys[packet].to)
   steps = @steps_at(packet, now)
-  if best.is_empty() {
-    expect steps.has(:no_substitute)
-  } else {
-    expect steps.any(step => step is :salvaged(route) and best.has(route.radios))
+  if @minds[speaker].best_route(radios[..envelope.hop], @record.journeys[packet].to) is some(best) {
+    expect steps.any(step => step is :salvaged(route) and route.radios == best)
     @choices += 1
+  } else {
+    expect steps.has(:no_substitute)
   }
 }
 
