@@ -39,6 +39,7 @@
     goes on ignoring later copies of one, whether or not it forwarded the first.
 18. Until it crashes or forgets, a radio remembers no way across a link that it knows broke, unless a
     message has since crossed that link or a reply to its own discovery has offered it.
+19. A break never makes a route newer.
 
 ## Other rules
 - A request's radius stops doubling at one less than the number of radios, which no route can
@@ -51,9 +52,12 @@
   forward it.
 - A discovery's cost is every transmission of its requests and replies, even those that come after
   a route is found. Transmissions that fail, or that a crash cuts off, count too.
-- A radio uses its shortest route, and of equal ones the newest. Neither renewal nor expiry makes a
-  route newer. Of two routes that expiry makes the same at once, the newer stays. One that it makes
-  the beginning of another isn't kept beside it, whichever is newer.
+- A radio uses its shortest route, and of equal ones the newest. Renewal doesn't make a route
+  newer, and one that's cut at a break or by expiry keeps its age. Of two routes that become the same
+  at once, the newer stays. One that becomes the beginning of another isn't kept beside it, whichever
+  is newer.
+- A request's path is learned first, and then all of its warnings cut at once. So a new route that it
+  both teaches and cuts is as new as the request.
 - A message renews the links of each route that it teaches, up to the first that the radio still
   distrusts afterwards. A hop that works renews its link, but teaches no route and ends no distrust.
 - Links work both ways, so a break cuts routes in both directions, for everyone who hears of it.

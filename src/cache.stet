@@ -77,41 +77,29 @@ pub fn Cache.learn(edit self, route: Route) {
   @routes.push(route)
 }
 
-// Shortens every route that crosses the link, so that it ends just before it.
-pub fn Cache.cut(edit self, link: Link) {
-  claim @avoids(link)
+// Distrusts the links, and shortens every route that crosses one. They're cut at once, so their
+// order doesn't decide which of two routes stays.
+pub fn Cache.cut(edit self, breaks: [Link]) {
+  claim every link in breaks { @avoids(link) }
   claim every known in @routes {
     any was in old @routes { known.radios.is_prefix_of(was.radios) }
   }
 
-  // It forgets the ways that cross the link, and nothing else.
+  // It forgets the ways that cross one of the links, and nothing else.
   claim every way: List<RadioId> {
-    @knows(way) == ((old self).knows(way) and not crosses(way, link))
+    @knows(way) == ((old self).knows(way) and not any link in breaks { crosses(way, link) })
   }
 
   claim every other: Link {
-    @distrusts(other) == ((old self).distrusts(other) or link.joins(other.from, other.to))
+    @distrusts(other)
+      == ((old self).distrusts(other) or any link in breaks { link.joins(other.from, other.to) })
   }
 
-  if @links.get(link.key()) != :works {
-    @links[link.key()] = :broken
-    return
+  if breaks.any(link => @links.get(link.key()) == :works) {
+    @forget(Set.of(breaks.map(link => link.key())))
   }
 
-  stumps = @routes.filter_map(known => known.up_to(try known.find_link(link)))
-  @routes.retain(known => known.find_link(link) is none)
-  @links[link.key()] = :broken
-
-  for done, stump in stumps {
-    // Each way that has to survive is either known, or begins a stump that's still to be learned.
-    invariant every way: List<RadioId> {
-      if (old self).knows(way) and not crosses(way, link) {
-        @knows(way) or any later in done..stumps.size { way.is_prefix_of(stumps[later].radios) }
-      }
-    }
-
-    @learn(stump)
-  }
+  for link in breaks { @links[link.key()] = :broken }
 }
 
 // Learns the routes, and then cuts every route at each of the breaks.
@@ -144,11 +132,11 @@ pub fn Cache.take_in(edit self, routes: [Route], breaks: [Link]) {
   }
 
   for route in routes { @learn(route) }
-  for link in breaks { @cut(link) }
+  @cut(breaks)
 }
 
-// Shortens every route that crosses one of the links. Unlike a cut, this doesn't hold the links to
-// be broken, and what's left of a route keeps its age.
+// Shortens every route that crosses one of the links, and what's left of it keeps its age. Unlike a
+// cut, this doesn't hold the links to be broken.
 pub fn Cache.forget(edit self, links: Set<LinkKey>) {
   claim every way: List<RadioId> {
     @knows(way) == ((old self).knows(way) and not crosses_any(way, links))

@@ -24,13 +24,19 @@ test "a way that leads back through the route so far is passed over" {
 
 test "a cut shortens every route that crosses the link, whichever way" {
   var cache = cache_of([[0, 1, 2, 3], [0, 4, 2, 1, 5], [0, 6, 2]])
-  cache.cut(Link { from: 1, to: 2 })
-  expect cache.routes == [route_of([0, 6, 2]), route_of([0, 1]), route_of([0, 4, 2])]
+  cache.cut([Link { from: 1, to: 2 }])
+  expect cache.routes == [route_of([0, 1]), route_of([0, 4, 2]), route_of([0, 6, 2])]
+}
+
+test "of two routes that one request's warnings make the same, the newer stays" {
+  var cache = cache_of([[0, 1, 9, 3], [0, 2, 9], [0, 1, 9, 4]])
+  cache.cut(each([3, 4], [4, 3]).map(to => Link { from: 9, to }))
+  expect cache.routes == [route_of([0, 2, 9]), route_of([0, 1, 9])]
 }
 
 test "forgetting a link shortens routes where they stand, and changes no trust" {
   var cache = cache_of([[0, 1, 2, 3], [0, 4, 2, 1, 5], [0, 7, 8], [0, 6, 2]])
-  cache.cut(Link { from: 8, to: 9 })
+  cache.cut([Link { from: 8, to: 9 }])
   cache.forget(Set.of([(1, 2), (0, 7), (8, 9)]))
   expect cache.routes == [route_of([0, 1]), route_of([0, 4, 2]), route_of([0, 6, 2])]
   expect cache.distrusts(Link { from: 8, to: 9 }) and not cache.distrusts(Link { from: 1, to: 2 })
@@ -77,12 +83,12 @@ test "agrees with a plain list of everything that's known" (steps: List<Step>, p
         cache.learn(route_of(radios))
       }
       :cut(from, to) => {
-        cache.cut(Link { from, to })
+        cache.cut([Link { from, to }])
         known.retain(radios => not has_hop(radios, from, to))
         ages.cut((a, b) => has_hop([a, b], from, to))
       }
       :cut_first_hop(to) => {
-        cache.cut(Link { from: 0, to })
+        cache.cut([Link { from: 0, to }])
         known.retain(radios => not has_hop(radios, 0, to))
         ages.cut((a, b) => has_hop([a, b], 0, to))
       }

@@ -854,7 +854,7 @@ fn Radio.hear_envelope(edit self, envelope: Envelope, edit out: Output) {
 
 fn Radio.recover(edit self, envelope: Envelope, edit out: Output) {
   broken = envelope.link()
-  @cache.cut(broken)
+  @cache.cut([broken])
 
   // A lost reply is made up for by the next request, and a lost error by the next packet's.
   :packet(packet) = envelope.body else return
