@@ -1,3 +1,4 @@
+import random
 import ./helpers { route_of }
 
 const discovery = DiscoveryId { sender: 0, number: 0 }
@@ -495,4 +496,28 @@ test "a link that's learned again after forgetting lasts a whole lifetime" {
   _ = radio.gets(envelope_on([1, 9], 0))
   expect radio.routes_at(13999ms) == [[0, 1, 9]]
   expect radio.routes_at(14s).is_empty()
+}
+
+// It remembers 20,000 routes, through neighbors from 100 to 299 and on to radios from 300 to 399.
+fn crowded_radio() -> Radio {
+  var radio = Radio(0, widest_radius: 8, lifetime: 10s)
+  for near in 100..300 {
+    for far in 300..400 { _ = radio.gets(envelope_on([near, far], 0)) }
+  }
+
+  radio
+}
+
+// This runs out of time if hearing a message means going through every remembered route.
+test "a radio that remembers many routes is still quick to hear any kind of message" {
+  var radio = crowded_radio(), rng = random.new(1)
+  for _ in 0..100_000 {
+    (near, far) = (100 + rng.below(200), 300 + rng.below(100))
+    _ = radio.gets(envelope_on([near, far], 0))
+    _ = radio.gets(envelope_on([near, far], 0, :error(broken, 7, :salvaged)))
+    _ = radio.gets(envelope_on([near, far], 0, :reply(first_request, route_of([far, near]))))
+    _ = radio.hears(Request { ..request_by([far, near]), broken: [broken] })
+  }
+
+  expect radio.cache.routes.size == 20_000
 }
