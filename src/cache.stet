@@ -3,24 +3,32 @@ import ./route { Link, LinkKey, RadioId, Route, begins_any, crosses, crosses_any
 
 type Belief = works | broken
 
+// Of two memories, the one with the higher `serial` is the newer.
+pub data Memory { route: Route, serial: Size }
+
+fn Memory.supersedes(self, other: Memory) -> Bool {
+  @route.starts_with(other.route) and (@route.hops() > other.route.hops() or @serial > other.serial)
+}
+
 pub type Cache {
-  // Each route stands for its beginnings too, so one that begins another isn't kept. The oldest
-  // comes first.
-  pub readonly routes: List<Route>,
+  // Each route stands for its beginnings too, so one that begins another isn't kept. They're in
+  // dictionary order, so a route's beginnings and continuations can only be next to its own place.
+  pub readonly memories: List<Memory>,
+  next_serial: Size,
   // The last that it learned of each link. A radio hears of each break many times, mostly of links
   // that it doesn't use, and this also spares it a search of its routes.
   links: Map<LinkKey, Belief>,
 }
-  claim every route in @routes {
-    every hop in 0..route.hops() { @links.get(route.link(hop).key()) == :works }
+  claim every known in @memories {
+    every hop in 0..known.route.hops() { @links.get(known.route.link(hop).key()) == :works }
   }
 
 pub spec fn Cache.avoids(self, link: Link) -> Bool {
-  every route in @routes { not crosses(route.radios, link) }
+  every known in @memories { not crosses(known.route.radios, link) }
 }
 
 pub spec fn Cache.knows(self, way: [RadioId]) -> Bool {
-  way.size > 1 and any route in @routes { way.is_prefix_of(route.radios) }
+  way.size > 1 and any known in @memories { way.is_prefix_of(known.route.radios) }
 }
 
 // Whether it knows the route, and no shorter way to the same radio.
@@ -30,7 +38,21 @@ pub spec fn Cache.prefers(self, route: Route) -> Bool {
   }
 }
 
-pub fn Cache.new() -> Cache { Cache { routes: [], links: Map() } }
+// Whether each of its routes is some or all of an earlier one, and just as old.
+pub spec fn Cache.only_shortens(self, earlier: Cache) -> Bool {
+  every known in @memories {
+    any was in earlier.memories {
+      known.route.radios.is_prefix_of(was.route.radios) and known.serial == was.serial
+    }
+  }
+}
+
+pub fn Cache.new() -> Cache { Cache { memories: [], next_serial: 0, links: Map() } }
+
+// The oldest comes first.
+pub fn Cache.routes(self) -> List<Route> {
+  @memories.sorted_by(known => known.serial).map(known => known.route)
+}
 
 // Whether the link has been cut, and no route across it has been learned since.
 pub fn Cache.distrusts(self, link: Link) -> Bool { @links.get(link.key()) == :broken }
@@ -57,13 +79,15 @@ pub fn Cache.learn(edit self, route: Route) {
     @knows(way) == ((old self).knows(way) or (way.size > 1 and way.is_prefix_of(route.radios)))
   }
 
-  claim every known in @routes { known == route or (old @routes).has(known) }
+  claim every known in @memories { known.route == route or (old @memories).has(known) }
   claim every link: Link {
     @distrusts(link) == ((old self).distrusts(link) and not crosses(route.radios, link))
   }
 
-  if route.hops() == 0 or @routes.any(known => known.starts_with(route)) { return }
-  @routes.retain(known => not route.starts_with(known))
+  if route.hops() == 0 { return }
+  position = @memories.partition_point(known => known.route.radios < route.radios)
+  if position < @memories.size and @memories[position].route.starts_with(route) { return }
+
   for hop in 0..route.hops() {
     invariant every done in 0..hop { @links.get(route.link(done).key()) == :works }
     invariant every key: LinkKey {
@@ -74,16 +98,20 @@ pub fn Cache.learn(edit self, route: Route) {
     @links[route.link(hop).key()] = :works
   }
 
-  @routes.push(route)
+  memory = Memory { route, serial: @next_serial }
+  @next_serial += 1
+  if position > 0 and route.starts_with(@memories[position - 1].route) {
+    @memories[position - 1] = memory
+  } else {
+    @memories.insert(position, memory)
+  }
 }
 
 // Distrusts the links, and shortens every route that crosses one. They're cut at once, so their
 // order doesn't decide which of two routes stays.
 pub fn Cache.cut(edit self, breaks: [Link]) {
   claim every link in breaks { @avoids(link) }
-  claim every known in @routes {
-    any was in old @routes { known.radios.is_prefix_of(was.radios) }
-  }
+  claim @only_shortens(old self)
 
   // It forgets the ways that cross one of the links, and nothing else.
   claim every way: List<RadioId> {
@@ -114,8 +142,9 @@ pub fn Cache.take_in(edit self, routes: [Route], breaks: [Link]) {
     if way.size > 1 and begins_any(way, routes) { @knows(way) == @trusts(way) }
   }
 
-  claim every known in @routes {
-    any source in old @routes + routes { known.first() == source.first() }
+  claim every known in @memories {
+    (any was in old @memories { known.route.first() == was.route.first() })
+      or any route in routes { known.route.first() == route.first() }
   }
 
   claim every link in breaks { @distrusts(link) }
@@ -142,33 +171,31 @@ pub fn Cache.forget(edit self, links: Set<LinkKey>) {
     @knows(way) == ((old self).knows(way) and not crosses_any(way, links))
   }
 
-  claim every known in @routes {
-    any was in old @routes { known.radios.is_prefix_of(was.radios) }
-  }
-
+  claim @only_shortens(old self)
   claim every link: Link { @distrusts(link) == (old self).distrusts(link) }
 
-  // From the oldest on, so that of two that become the same, the newer stays.
-  var position: Size = 0
-  while position < @routes.size {
-    invariant position <= @routes.size
-    invariant every done in 0..position { not crosses_any(@routes[done].radios, links) }
-    invariant every known in @routes {
-      any was in old @routes { known.radios.is_prefix_of(was.radios) }
-    }
-
-    invariant every way: List<RadioId> {
-      if (old self).knows(way) and not crosses_any(way, links) { @knows(way) }
-    }
-
-    if @routes[position].before_any(links) is some(stump) {
-      @routes.remove(position)
-      if stump.hops() == 0 or @routes.any(known => known.starts_with(stump)) { continue }
-      @routes.insert(position, stump)
-    }
-
-    position += 1
+  for edit known in @memories {
+    if known.route.before_any(links) is some(stump) { known.route = stump }
   }
+
+  @memories = without_spares(@memories.take())
+}
+
+// Drops each route that has no hops, begins a longer one, or is the same as a newer one. They have
+// to have been in dictionary order before they were cut, which puts such routes side by side.
+fn without_spares(take memories: List<Memory>) -> List<Memory> {
+  var kept = List<Memory>()
+  for next in take memories {
+    if next.route.hops() == 0 { continue }
+    if kept.last() is some(last) {
+      if last.supersedes(next) { continue }
+      if next.supersedes(last) { _ = kept.pop() }
+    }
+
+    kept.push(next)
+  }
+
+  kept
 }
 
 // Whether the way leads from the end of a route to the target, and not back through that route.
@@ -199,11 +226,17 @@ pub fn Cache.complete(self, so_far: Route, target: RadioId) -> Route? {
     }
   }
 
-  var best: Route? = none
-  for known in reverse @routes {
-    position = known.radios.find(target) else continue
-    if best is some(shortest) and shortest.hops() <= so_far.hops() + position { continue }
-    if so_far.joined(known.up_to(position)) is some(whole) { best = whole }
+  var best: Route? = none, best_serial: Size = 0
+  for known in @memories {
+    position = known.route.radios.find(target) else continue
+    if best is some(rival) {
+      hops = so_far.hops() + position
+      if rival.hops() < hops or (rival.hops() == hops and best_serial > known.serial) { continue }
+    }
+
+    if so_far.joined(known.route.up_to(position)) is some(whole) {
+      (best, best_serial) = (whole, known.serial)
+    }
   }
 
   best

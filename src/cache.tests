@@ -7,7 +7,7 @@ fn cache_of(routes: [List<RadioId>]) -> Cache {
 }
 
 test "a route that begins another isn't kept beside it" {
-  expect cache_of([[0], [0, 1], [0, 1, 2, 3], [0, 1, 2]]).routes == [route_of([0, 1, 2, 3])]
+  expect cache_of([[0], [0, 1], [0, 1, 2, 3], [0, 1, 2]]).routes() == [route_of([0, 1, 2, 3])]
 }
 
 test "the shortest way wins, and then the newest" {
@@ -25,33 +25,33 @@ test "a way that leads back through the route so far is passed over" {
 test "a cut shortens every route that crosses the link, whichever way" {
   var cache = cache_of([[0, 1, 2, 3], [0, 4, 2, 1, 5], [0, 6, 2]])
   cache.cut([Link { from: 1, to: 2 }])
-  expect cache.routes == [route_of([0, 1]), route_of([0, 4, 2]), route_of([0, 6, 2])]
+  expect cache.routes() == [route_of([0, 1]), route_of([0, 4, 2]), route_of([0, 6, 2])]
 }
 
 test "of two routes that one request's warnings make the same, the newer stays" {
   var cache = cache_of([[0, 1, 9, 3], [0, 2, 9], [0, 1, 9, 4]])
   cache.cut(each([3, 4], [4, 3]).map(to => Link { from: 9, to }))
-  expect cache.routes == [route_of([0, 2, 9]), route_of([0, 1, 9])]
+  expect cache.routes() == [route_of([0, 2, 9]), route_of([0, 1, 9])]
 }
 
 test "forgetting a link shortens routes where they stand, and changes no trust" {
   var cache = cache_of([[0, 1, 2, 3], [0, 4, 2, 1, 5], [0, 7, 8], [0, 6, 2]])
   cache.cut([Link { from: 8, to: 9 }])
   cache.forget(Set.of([(1, 2), (0, 7), (8, 9)]))
-  expect cache.routes == [route_of([0, 1]), route_of([0, 4, 2]), route_of([0, 6, 2])]
+  expect cache.routes() == [route_of([0, 1]), route_of([0, 4, 2]), route_of([0, 6, 2])]
   expect cache.distrusts(Link { from: 8, to: 9 }) and not cache.distrusts(Link { from: 1, to: 2 })
 }
 
 test "of two routes that become the same at once, the newer stays" {
   var cache = cache_of([[0, 1, 9, 3], [0, 2, 9], [0, 1, 9, 4]])
   cache.forget(Set.of([(3, 9), (4, 9)]))
-  expect cache.routes == [route_of([0, 2, 9]), route_of([0, 1, 9])]
+  expect cache.routes() == [route_of([0, 2, 9]), route_of([0, 1, 9])]
 }
 
 test "a route that becomes the beginning of another goes, though it's newer" {
   var cache = cache_of([[0, 1, 9, 3], [0, 2, 9], [0, 1, 9, 4]])
   cache.forget(Set.of([(4, 9)]))
-  expect cache.routes == [route_of([0, 1, 9, 3]), route_of([0, 2, 9])]
+  expect cache.routes() == [route_of([0, 1, 9, 3]), route_of([0, 2, 9])]
 }
 
 type Other = Int where 1 <= it <= 4
@@ -99,7 +99,7 @@ test "agrees with a plain list of everything that's known" (steps: List<Step>, p
       }
     }
 
-    expect cache.routes.map(route => route.radios) == ages.routes
+    expect cache.routes().map(route => route.radios) == ages.routes
     for target in 1..=4 {
       ways = known.filter(radios => radios.last() == target and not radios.has(passed))
       found = cache.complete(route_of([passed, 0]), target)

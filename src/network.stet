@@ -72,7 +72,7 @@ fn Network.perform(edit self, action: Action) {
     :forget(radio) => if @is_running[radio] { @tell(radio, :forget) }
     :show(radio) => {
       @tell_time(radio)
-      @history.snapshots.push(Snapshot { time: @now, radio, routes: @radios[radio].cache.routes })
+      @history.snapshots.push(Snapshot { time: @now, radio, routes: @radios[radio].cache.routes() })
     }
   }
 }

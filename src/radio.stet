@@ -69,7 +69,7 @@ pub type Radio {
   discoveries_started: Size = 0,
 }
   claim every _, search in @searches { search.request.discovery.sender == @id }
-  claim every route in @cache.routes { route.first() == @id }
+  claim every known in @cache.memories { known.route.first() == @id }
   claim every _, packet in @outgoing { packet.resends <= @max_resends }
   // With a lifetime, it times every link that it remembers.
   claim @expiry.lifetime is none or every way: List<RadioId> {
@@ -459,7 +459,7 @@ pub fn Radio.handle(edit self, event: Event) -> Output {
 
   // It forgets everything else in a crash, and transmits nothing as it goes down.
   claim if event is :crashed {
-    @cache.routes.is_empty()
+    @cache.memories.is_empty()
       and @seen.is_empty()
       and @searches.is_empty()
       and @unannounced.is_empty()
@@ -469,7 +469,7 @@ pub fn Radio.handle(edit self, event: Event) -> Output {
 
   // When it's told to forget, it's left with no route, distrust, deadline or saved warning.
   claim if event is :forget {
-    @cache.routes.is_empty()
+    @cache.memories.is_empty()
       and (every link: Link {
         not @cache.distrusts(link) and @expiry.deadline(link.key()) is none
       })
@@ -822,8 +822,10 @@ fn Radio.doubts_about(self, envelope: Envelope) -> Set<LinkKey> {
   var doubts = Set<LinkKey>()
   if envelope.body is :reply(_, _) and envelope.arrives_at(@id) { return doubts }
 
+  // A packet or an error teaches its own route, so the hops behind it needn't be looked up.
   lesson = envelope.lesson()
-  for hop in 0..lesson.hops() {
+  first_hop = if envelope.body is :reply(_, _) { 0 } else { envelope.hop }
+  for hop in first_hop..lesson.hops() {
     link = lesson.link(hop)
     if @cache.distrusts(link) and not envelope.came_over(link, @id) { doubts.add(link.key()) }
   }
@@ -887,7 +889,7 @@ fn Radio.forget(edit self) {
 }
 
 fn Radio.crash(edit self, edit out: Output) {
-  claim @cache.routes.is_empty()
+  claim @cache.memories.is_empty()
     and @seen.is_empty()
     and @searches.is_empty()
     and @unannounced.is_empty()

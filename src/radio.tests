@@ -100,7 +100,7 @@ test "a relay whose hop fails cuts its routes, and tells the sender" {
     notes: [:packet(7, :no_substitute)],
   }
 
-  expect radio.cache.routes == [route_of([2, 1, 0])]
+  expect radio.cache.routes() == [route_of([2, 1, 0])]
 }
 
 test "whoever hears an error cuts their routes, even in passing" {
@@ -247,14 +247,14 @@ test "whoever hears a request learns the way back, from each copy" {
   var radio = Radio(id, widest_radius: 8)
   _ = radio.hears(request_by([0, 1, 2]))
   _ = radio.hears(request_by([0, 4]))
-  expect radio.cache.routes == [route_of([id, 2, 1, 0]), route_of([id, 4, 0])]
+  expect radio.cache.routes() == [route_of([id, 2, 1, 0]), route_of([id, 4, 0])]
   expect radio.handle(:send(7, 0)).envelopes == [envelope_on([id, 4, 0], 0)]
 }
 
 test "a sender learns its neighbors by hearing them forward its request" {
   var radio = Radio(0, widest_radius: 8)
   expect radio.hears(request_by([0, 1])) == Output {}
-  expect radio.cache.routes == [route_of([0, 1])]
+  expect radio.cache.routes() == [route_of([0, 1])]
 }
 
 test "any overheard route ends a search, and only the search for its radio" {
@@ -289,7 +289,7 @@ test "a crash forgets routes, searches, seen requests and breaks, but not the co
   expect radio.handle(:crashed)
     == Output { notes: [:discovery(before, :cut_short), :packet(7, :lost_in_crash)] }
 
-  expect radio.cache.routes.is_empty()
+  expect radio.cache.routes().is_empty()
   expect radio.handle(:woke(timer)) == Output {}
   expect radio.hears(request_by([0, 1])).requests == [request_by([0, 1, 3])]
   after = radio.handle(:send(8, 9)).requests[0]
@@ -334,7 +334,7 @@ test "a relay acts on the first copy of a request only, even if it didn't forwar
 
 fn Radio.routes_at(edit self, now: Duration) -> List<List<RadioId>> {
   expect @handle(:clock(now)) == Output {}
-  @cache.routes.map(route => route.radios)
+  @cache.routes().map(route => route.radios)
 }
 
 test "hearing a known route renews its links, but doesn't make it newer" {
@@ -440,7 +440,7 @@ test "forgetting wipes routes, distrust and saved warnings" {
   var radio = sender_with(max_resends: 0)
   _ = radio.gets(word_that(:dropped))
   expect radio.handle(:forget) == Output {}
-  expect radio.cache.routes.is_empty()
+  expect radio.cache.routes().is_empty()
   expect radio.handle(:send(8, 2)).requests[0].broken.is_empty()
   _ = radio.gets(envelope_on([1, 2, 3, 9], 0))
   expect radio.route_to(9) == route_of([0, 1, 2, 3, 9])
@@ -519,5 +519,5 @@ test "a radio that remembers many routes is still quick to hear any kind of mess
     _ = radio.hears(Request { ..request_by([far, near]), broken: [broken] })
   }
 
-  expect radio.cache.routes.size == 20_000
+  expect radio.cache.routes().size == 20_000
 }
