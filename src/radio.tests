@@ -521,3 +521,24 @@ test "a radio that remembers many routes is still quick to hear any kind of mess
 
   expect radio.cache.routes().size == 20_000
 }
+
+// This runs out of time if finding no route means going through every remembered one.
+test "a radio that remembers many routes is still quick to find that it has none to a target" {
+  var radio = crowded_radio()
+
+  // It once knew the way to 9, until that broke or expired.
+  _ = radio.gets(envelope_on([2, 3, 9], 0))
+  _ = radio.handle(:clock(5s))
+  for known in crowded_radio().cache.routes() { _ = radio.gets(envelope_on(known.radios[1..], 0)) }
+  _ = radio.handle(each(Event.clock(10s), Event.heard(:envelope(word_that(:salvaged)))))
+
+  // It's searching for 9 and for a stranger, and is asked for both.
+  for target in [9, 10] {
+    expect radio.handle(:send(target, target)).requests.size == 1
+  }
+
+  for attempt in 0..200_000 {
+    request = Request { ..request_by([100], attempt: attempt), target: 9 + attempt % 2 }
+    expect radio.hears(request).requests.size == 1
+  }
+}
