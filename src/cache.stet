@@ -1,4 +1,5 @@
 // The routes that one radio remembers, and the links that it takes to be broken.
+import bitset { BitSet }
 import ./route { Link, LinkKey, RadioId, Route, begins_any, crosses, crosses_any }
 
 type Belief = works | broken
@@ -18,7 +19,13 @@ pub type Cache {
   // The last that it learned of each link. A radio hears of each break many times, mostly of links
   // that it doesn't use, and this also spares it a search of its routes.
   links: Map<LinkKey, Belief>,
+  // The radios on its routes. A radio is mostly asked for ones that it doesn't know, and this
+  // spares it a search for those.
+  named: BitSet,
 }
+  claim every known in @memories {
+    every radio in known.route.radios { @named.has(radio) }
+  }
   claim every known in @memories {
     every hop in 0..known.route.hops() { @links.get(known.route.link(hop).key()) == :works }
   }
@@ -47,7 +54,9 @@ pub spec fn Cache.only_shortens(self, earlier: Cache) -> Bool {
   }
 }
 
-pub fn Cache.new() -> Cache { Cache { memories: [], next_serial: 0, links: Map() } }
+pub fn Cache.new() -> Cache {
+  Cache { memories: [], next_serial: 0, links: Map(), named: BitSet() }
+}
 
 // The oldest comes first.
 pub fn Cache.routes(self) -> List<Route> {
@@ -98,6 +107,7 @@ pub fn Cache.learn(edit self, route: Route) {
     @links[route.link(hop).key()] = :works
   }
 
+  for radio in route.radios { @named.add(radio) }
   memory = Memory { route, serial: @next_serial }
   @next_serial += 1
   if position > 0 and route.starts_with(@memories[position - 1].route) {
@@ -179,6 +189,10 @@ pub fn Cache.forget(edit self, links: Set<LinkKey>) {
   }
 
   @memories = without_spares(@memories.take())
+  @named.clear()
+  for known in @memories {
+    for radio in known.route.radios { @named.add(radio) }
+  }
 }
 
 // Drops each route that has no hops, begins a longer one, or is the same as a newer one. They have
@@ -225,6 +239,8 @@ pub fn Cache.complete(self, so_far: Route, target: RadioId) -> Route? {
       result is some(whole) and whole.radios.size < so_far.radios.size + way.size
     }
   }
+
+  if not @named.has(target) { return none }
 
   var best: Route? = none, best_serial: Size = 0
   for known in @memories {
