@@ -34,9 +34,11 @@ pub spec fn Cache.avoids(self, link: Link) -> Bool {
   every known in @memories { not crosses(known.route.radios, link) }
 }
 
-pub spec fn Cache.knows(self, way: [RadioId]) -> Bool {
-  way.size > 1 and any known in @memories { way.is_prefix_of(known.route.radios) }
+spec fn covers(memories: [Memory], way: [RadioId]) -> Bool {
+  way.size > 1 and any known in memories { way.is_prefix_of(known.route.radios) }
 }
+
+pub spec fn Cache.knows(self, way: [RadioId]) -> Bool { covers(@memories, way) }
 
 // Whether it knows the route, and no shorter way to the same radio.
 pub spec fn Cache.prefers(self, route: Route) -> Bool {
@@ -170,7 +172,14 @@ pub fn Cache.take_in(edit self, routes: [Route], breaks: [Link]) {
     }
   }
 
-  for route in routes { @learn(route) }
+  for done, route in routes {
+    invariant every way: List<RadioId> {
+      @knows(way) == ((old self).knows(way) or (way.size > 1 and begins_any(way, routes[..done])))
+    }
+
+    @learn(route)
+  }
+
   @cut(breaks)
 }
 
@@ -188,18 +197,41 @@ pub fn Cache.forget(edit self, links: Set<LinkKey>) {
     if known.route.before_any(links) is some(stump) { known.route = stump }
   }
 
-  @memories = without_spares(@memories.take())
-  @named.clear()
-  for known in @memories {
-    for radio in known.route.radios { @named.add(radio) }
+  prove every i in 0..@memories.size {
+    every way: List<RadioId> {
+      way.is_prefix_of(@memories[i].route.radios)
+        == (way.is_prefix_of((old @memories)[i].route.radios) and not crosses_any(way, links))
+    }
   }
+
+  @memories = without_spares(@memories.take())
+  @named = radios_on(@memories)
+}
+
+fn radios_on(memories: [Memory]) -> BitSet {
+  claim every known in memories {
+    every radio in known.route.radios { result.has(radio) }
+  }
+
+  var radios = BitSet()
+  for known in memories {
+    for radio in known.route.radios { radios.add(radio) }
+  }
+
+  radios
 }
 
 // Drops each route that has no hops, begins a longer one, or is the same as a newer one. They have
 // to have been in dictionary order before they were cut, which puts such routes side by side.
 fn without_spares(take memories: List<Memory>) -> List<Memory> {
+  claim every known in result { (old memories).has(known) }
+  claim every way: List<RadioId> { covers(result, way) == covers(old memories, way) }
+
   var kept = List<Memory>()
-  for next in take memories {
+  for done, next in take memories {
+    invariant every known in kept { (old memories).has(known) }
+    invariant every way: List<RadioId> { covers(kept, way) == covers((old memories)[..done], way) }
+
     if next.route.hops() == 0 { continue }
     if kept.last() is some(last) {
       if last.supersedes(next) { continue }

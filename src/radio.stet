@@ -3,7 +3,7 @@
 import ./cache { Cache, finishes }
 import ./expiry { Expiry, Lifetime }
 import ./messages { Body, DiscoveryId, Envelope, Fate, Message, PacketId, Request, RequestId }
-import ./route { Link, LinkKey, RadioId, Route, crosses }
+import ./route { Link, LinkKey, RadioId, Route, crosses, crosses_any, stop_before }
 import ./search { Search }
 
 pub type Event =
@@ -627,7 +627,8 @@ fn Radio.expire(edit self, now: Duration) {
 fn Radio.learn(edit self, route: Route, speaker: RadioId, doubts: Set<LinkKey>, breaks: [Link]) {
   claim every way: List<RadioId> {
     @cache.knows(way)
-      == (((old @cache).knows(way) or (way.size > 1 and route.teaches(way, speaker, @id)))
+      == (((old @cache).knows(way)
+          or (way.size > 1 and route.teaches(way, speaker, @id) and not crosses_any(way, doubts)))
         and not any link in breaks { crosses(way, link) })
   }
 
@@ -640,7 +641,8 @@ fn Radio.learn(edit self, route: Route, speaker: RadioId, doubts: Set<LinkKey>, 
 
   claim every link: Link {
     if (old @cache).distrusts(link) and not @cache.distrusts(link) {
-      any way: List<RadioId> { route.teaches(way, speaker, @id) and crosses(way, link) }
+      not doubts.has(link.key())
+        and any way: List<RadioId> { route.teaches(way, speaker, @id) and crosses(way, link) }
     }
   }
 
@@ -648,7 +650,10 @@ fn Radio.learn(edit self, route: Route, speaker: RadioId, doubts: Set<LinkKey>, 
   claim if @expiry.lifetime is some(lifetime) {
     every link: Link {
       is_renewed = any way: List<RadioId> {
-        route.teaches(way, speaker, @id) and @cache.knows(way) and crosses(way, link)
+        route.teaches(way, speaker, @id)
+          and not crosses_any(way, doubts)
+          and @cache.knows(way)
+          and crosses(way, link)
       }
 
       @expiry.deadline(link.key())
@@ -656,11 +661,7 @@ fn Radio.learn(edit self, route: Route, speaker: RadioId, doubts: Set<LinkKey>, 
     }
   }
 
-  var fragments = route.fragments(speaker, listener: @id)
-  if not doubts.is_empty() {
-    fragments = fragments.map(fragment => fragment.before_any(doubts) else fragment)
-  }
-
+  fragments = stop_before(route.fragments(speaker, listener: @id), doubts)
   @cache.take_in(fragments, breaks)
   @expiry.renew_trusted(fragments, @cache)
 }
@@ -797,6 +798,11 @@ fn Radio.hear_request(edit self, request: Request, edit out: Output) {
         and not any link in request.broken { crosses(way, link) })
   }
 
+  claim every way: List<RadioId> {
+    if @cache.knows(way) { not (old self).doubts(way, :heard(:request(request))) }
+  }
+
+  proof request.path.teaches_own_links(request.path.last(), @id)
   @learn(request.path, request.path.last(), doubts: Set(), request.broken)
   path = request.path.extended(@id) else return
 
@@ -819,6 +825,14 @@ fn Radio.hear_request(edit self, request: Request, edit out: Output) {
 // news of a break, so it's no evidence for hops that the envelope hasn't made. But links come back,
 // so a radio believes the answer to its own discovery.
 fn Radio.doubts_about(self, envelope: Envelope) -> Set<LinkKey> {
+  claim every link: Link {
+    result.has(link.key())
+      == (@cache.distrusts(link)
+        and crosses(envelope.lesson().radios, link)
+        and not has_crossed(:envelope(envelope), link, @id)
+        and not offers(:envelope(envelope), link, @id))
+  }
+
   var doubts = Set<LinkKey>()
   if envelope.body is :reply(_, _) and envelope.arrives_at(@id) { return doubts }
 
@@ -834,8 +848,37 @@ fn Radio.doubts_about(self, envelope: Envelope) -> Set<LinkKey> {
 }
 
 fn Radio.hear_envelope(edit self, envelope: Envelope, edit out: Output) {
+  spec event = Event.heard(:envelope(envelope))
+  claim every way: List<RadioId> {
+    @cache.knows(way)
+      == (((old @cache).knows(way) or teaches(event, way, @id))
+        and not is_reported_broken(way, event)
+        and not (old self).doubts(way, event))
+  }
+
+  claim if @expiry.lifetime is some(lifetime) {
+    every link: Link {
+      @expiry.deadline(link.key())
+        == if @renews(event, link) {
+          @expiry.now + lifetime
+        } else {
+          (old @expiry).deadline(link.key())
+        }
+    }
+  }
+
+  proof envelope.lesson().teaches_own_links(envelope.speaker(), @id)
+  doubts = @doubts_about(envelope)
+  prove every way: List<RadioId> {
+    if teaches(event, way, @id) { crosses_any(way, doubts) == @doubts(way, event) }
+  }
+
+  prove every way: List<RadioId> {
+    if @cache.knows(way) { not @doubts(way, event) }
+  }
+
   breaks: List<Link> = if envelope.body is :error(broken, _, _) { [broken] } else { [] }
-  @learn(envelope.lesson(), envelope.speaker(), @doubts_about(envelope), breaks)
+  @learn(envelope.lesson(), envelope.speaker(), doubts, breaks)
   if envelope.addressee() != @id { return }
 
   has_arrived = envelope.route.last() == @id

@@ -126,6 +126,20 @@ pub fn Route.before_any(self, links: Set<LinkKey>) -> Route? {
   none
 }
 
+// Each route as far as the first of these links that it crosses.
+pub fn stop_before(take routes: List<Route>, links: Set<LinkKey>) -> List<Route> {
+  claim every way: List<RadioId> {
+    begins_any(way, result) == (begins_any(way, old routes) and not crosses_any(way, links))
+  }
+
+  claim every part in result {
+    any route in old routes { part.first() == route.first() }
+  }
+
+  if links.is_empty() { return routes }
+  routes.map(route => route.before_any(links) else route)
+}
+
 // Whether the way is a listener's hop to the start of a branch, and then some of the branch. If the
 // branch passes through the listener, the way stops before that, or else begins there.
 spec fn follows(way: [RadioId], branch: [RadioId], listener: RadioId) -> Bool {
@@ -142,6 +156,17 @@ pub spec fn Route.teaches(self, way: [RadioId], speaker: RadioId, listener: Radi
   @radios.find(speaker) is some(position)
     and (follows(way, @radios[..position + 1].reversed(), listener)
       or follows(way, @radios[position..], listener))
+}
+
+// A route teaches only its own links, and the one from its speaker to the listener.
+pub proof fn Route.teaches_own_links(self, speaker: RadioId, listener: RadioId) {
+  claim every way: List<RadioId> {
+    every link: Link {
+      if @teaches(way, speaker, listener) and crosses(way, link) {
+        crosses(@radios, link) or link.joins(speaker, listener)
+      }
+    }
+  }
 }
 
 // What a listener can learn when it hears a speaker on this route. It's one hop from the speaker,
