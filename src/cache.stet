@@ -23,6 +23,7 @@ pub type Cache {
   // spares it a search for those.
   named: BitSet,
 }
+  claim every known in @memories { known.route.hops() > 0 }
   claim every known in @memories {
     every radio in known.route.radios { @named.has(radio) }
   }
@@ -47,12 +48,10 @@ pub spec fn Cache.prefers(self, route: Route) -> Bool {
   }
 }
 
-// Whether each of its routes is some or all of an earlier one, and just as old.
-pub spec fn Cache.only_shortens(self, earlier: Cache) -> Bool {
-  every known in @memories {
-    any was in earlier.memories {
-      known.route.radios.is_prefix_of(was.route.radios) and known.serial == was.serial
-    }
+// Whether the memory's route is some or all of one in this cache, and just as old.
+pub spec fn Cache.is_source_of(self, memory: Memory) -> Bool {
+  any was in @memories {
+    memory.route.radios.is_prefix_of(was.route.radios) and memory.serial == was.serial
   }
 }
 
@@ -91,6 +90,7 @@ pub fn Cache.learn(edit self, route: Route) {
   }
 
   claim every known in @memories { known.route == route or (old @memories).has(known) }
+
   claim every link: Link {
     @distrusts(link) == ((old self).distrusts(link) and not crosses(route.radios, link))
   }
@@ -109,7 +109,14 @@ pub fn Cache.learn(edit self, route: Route) {
     @links[route.link(hop).key()] = :works
   }
 
-  for radio in route.radios { @named.add(radio) }
+  for done, radio in route.radios {
+    invariant every other: RadioId {
+      if (old @named).has(other) or route.radios[..done].has(other) { @named.has(other) }
+    }
+
+    @named.add(radio)
+  }
+
   memory = Memory { route, serial: @next_serial }
   @next_serial += 1
   if position > 0 and route.starts_with(@memories[position - 1].route) {
@@ -123,7 +130,7 @@ pub fn Cache.learn(edit self, route: Route) {
 // order doesn't decide which of two routes stays.
 pub fn Cache.cut(edit self, breaks: [Link]) {
   claim every link in breaks { @avoids(link) }
-  claim @only_shortens(old self)
+  claim every known in @memories { (old self).is_source_of(known) }
 
   // It forgets the ways that cross one of the links, and nothing else.
   claim every way: List<RadioId> {
@@ -155,8 +162,7 @@ pub fn Cache.take_in(edit self, routes: [Route], breaks: [Link]) {
   }
 
   claim every known in @memories {
-    (any was in old @memories { known.route.first() == was.route.first() })
-      or any route in routes { known.route.first() == route.first() }
+    (old self).is_source_of(known) or begins_any(known.route.radios, routes)
   }
 
   claim every link in breaks { @distrusts(link) }
@@ -177,6 +183,8 @@ pub fn Cache.take_in(edit self, routes: [Route], breaks: [Link]) {
       @knows(way) == ((old self).knows(way) or (way.size > 1 and begins_any(way, routes[..done])))
     }
 
+    invariant every known in @memories { (old @memories).has(known) or routes.has(known.route) }
+
     @learn(route)
   }
 
@@ -190,7 +198,7 @@ pub fn Cache.forget(edit self, links: Set<LinkKey>) {
     @knows(way) == ((old self).knows(way) and not crosses_any(way, links))
   }
 
-  claim @only_shortens(old self)
+  claim every known in @memories { (old self).is_source_of(known) }
   claim every link: Link { @distrusts(link) == (old self).distrusts(link) }
 
   for edit known in @memories {
@@ -224,12 +232,12 @@ fn radios_on(memories: [Memory]) -> BitSet {
 // Drops each route that has no hops, begins a longer one, or is the same as a newer one. They have
 // to have been in dictionary order before they were cut, which puts such routes side by side.
 fn without_spares(take memories: List<Memory>) -> List<Memory> {
-  claim every known in result { (old memories).has(known) }
+  claim every known in result { (old memories).has(known) and known.route.hops() > 0 }
   claim every way: List<RadioId> { covers(result, way) == covers(old memories, way) }
 
   var kept = List<Memory>()
   for done, next in take memories {
-    invariant every known in kept { (old memories).has(known) }
+    invariant every known in kept { (old memories).has(known) and known.route.hops() > 0 }
     invariant every way: List<RadioId> { covers(kept, way) == covers((old memories)[..done], way) }
 
     if next.route.hops() == 0 { continue }

@@ -294,6 +294,11 @@ pub fn Radio.handle(edit self, event: Event) -> Output {
     }
   }
 
+  // Neither a break nor expiry changes a route's age. Only a message that teaches the route can.
+  claim every known in @cache.memories {
+    (old @cache).is_source_of(known) or teaches(event, known.route.radios, @id)
+  }
+
   // A link's deadline is one lifetime after its last renewal, and stays until that comes.
   claim @expiry.lifetime == old @expiry.lifetime
   claim if @expiry.lifetime is some(lifetime) and not wipes_memory(event) {
@@ -596,6 +601,7 @@ fn Radio.expire(edit self, now: Duration) {
     @cache.knows(way) == ((old @cache).knows(way) and not (old @expiry).cuts(way, now))
   }
 
+  claim every known in @cache.memories { (old @cache).is_source_of(known) }
   claim every link: Link { @cache.distrusts(link) == (old @cache).distrusts(link) }
   claim @expiry.lifetime == old @expiry.lifetime
     and (@expiry.lifetime is none or @expiry.now == now)
@@ -605,6 +611,7 @@ fn Radio.expire(edit self, now: Duration) {
   }
 
   while @expiry.advance(now) is some(links) {
+    invariant every known in @cache.memories { (old @cache).is_source_of(known) }
     invariant every key: LinkKey {
       @expiry.deadline(key) == (old @expiry).deadline(key)
         or (@expiry.deadline(key) is none and (old @expiry).is_due(key, now))
@@ -630,6 +637,10 @@ fn Radio.learn(edit self, route: Route, speaker: RadioId, doubts: Set<LinkKey>, 
       == (((old @cache).knows(way)
           or (way.size > 1 and route.teaches(way, speaker, @id) and not crosses_any(way, doubts)))
         and not any link in breaks { crosses(way, link) })
+  }
+
+  claim every known in @cache.memories {
+    (old @cache).is_source_of(known) or route.teaches(known.route.radios, speaker, @id)
   }
 
   claim every link in breaks { @cache.distrusts(link) }
