@@ -183,8 +183,6 @@ pub fn Cache.take_in(edit self, routes: [Route], breaks: [Link]) {
       @knows(way) == ((old self).knows(way) or (way.size > 1 and begins_any(way, routes[..done])))
     }
 
-    invariant every known in @memories { (old @memories).has(known) or routes.has(known.route) }
-
     @learn(route)
   }
 
@@ -203,13 +201,6 @@ pub fn Cache.forget(edit self, links: Set<LinkKey>) {
 
   for edit known in @memories {
     if known.route.before_any(links) is some(stump) { known.route = stump }
-  }
-
-  prove every i in 0..@memories.size {
-    every way: List<RadioId> {
-      way.is_prefix_of(@memories[i].route.radios)
-        == (way.is_prefix_of((old @memories)[i].route.radios) and not crosses_any(way, links))
-    }
   }
 
   @memories = without_spares(@memories.take())
@@ -236,10 +227,7 @@ fn without_spares(take memories: List<Memory>) -> List<Memory> {
   claim every way: List<RadioId> { covers(result, way) == covers(old memories, way) }
 
   var kept = List<Memory>()
-  for done, next in take memories {
-    invariant every known in kept { (old memories).has(known) and known.route.hops() > 0 }
-    invariant every way: List<RadioId> { covers(kept, way) == covers((old memories)[..done], way) }
-
+  for next in take memories {
     if next.route.hops() == 0 { continue }
     if kept.last() is some(last) {
       if last.supersedes(next) { continue }

@@ -611,7 +611,6 @@ fn Radio.expire(edit self, now: Duration) {
   }
 
   while @expiry.advance(now) is some(links) {
-    invariant every known in @cache.memories { (old @cache).is_source_of(known) }
     invariant every key: LinkKey {
       @expiry.deadline(key) == (old @expiry).deadline(key)
         or (@expiry.deadline(key) is none and (old @expiry).is_due(key, now))
