@@ -1,6 +1,12 @@
 # Notes
 
 ## Open questions about the spec
+- **Rule 9 can still fail with a lifetime, under the owner's rule for distrust.** In
+  examples/relapse.txt, a sender tries a broken link every 100s for ever. A stale reply to its own
+  discovery, which it never uses, ends its distrust. It then overhears a short stale route, whose
+  error never reaches the radio that keeps offering both. The rule for distrust is exact, so the
+  program follows it. Should a radio believe just the route that its own reply offers, and go on
+  distrusting the link in other messages? That hasn't been tried.
 - Rule 18 says "has since crossed", but a message doesn't tell when it crossed a link. So one that
   crossed just before the break, and is heard after the news of it, ends distrust too.
 
@@ -20,7 +26,7 @@
    whenever it remembers a usable substitute. The error tells whether it did.
 9. Once nothing moves, crashes or forgets any more, a steady stream of packets, however slow, stops
    using broken routes, with or without a lifetime. It gets through whenever a chain of radios leads
-   to its destination.
+   to its destination. The first open question has the one known exception.
 10. Each transmission of a reply is charged to the flood that it answers, also when a relay answers
     from memory.
 11. A scenario with more than 1,000,000 packets is refused before anything is simulated, at the
@@ -37,8 +43,8 @@
 17. Forgetting is no break and no crash. It transmits nothing, loses no packet, ends no search, and
     neither uses up a resend nor gives one back. The radio keeps its record of handled requests, and
     goes on ignoring later copies of one, whether or not it forwarded the first.
-18. Until it crashes or forgets, a radio remembers no way across a link that it knows broke, unless a
-    message has since crossed that link or a reply to its own discovery has offered it.
+18. Until it crashes or forgets, a radio remembers no way across a link that it knows broke, unless
+    a message has since crossed that link or a reply to its own discovery has offered it.
 19. A break never makes a route newer.
 
 ## Other rules
@@ -52,12 +58,12 @@
   forward it.
 - A discovery's cost is every transmission of its requests and replies, even those that come after
   a route is found. Transmissions that fail, or that a crash cuts off, count too.
-- A radio uses its shortest route, and of equal ones the newest. Renewal doesn't make a route
-  newer, and one that's cut at a break or by expiry keeps its age. Of two routes that become the same
-  at once, the newer stays. One that becomes the beginning of another isn't kept beside it, whichever
+- A radio uses its shortest route, and of equal ones the newest. Renewal doesn't make a route newer,
+  and one that's cut at a break or by expiry keeps its age. Of two routes that become the same at
+  once, the newer stays. One that becomes the beginning of another isn't kept beside it, whichever
   is newer.
-- A request's path is learned first, and then all of its warnings cut at once. So a new route that it
-  both teaches and cuts is as new as the request.
+- A request's path is learned first, and then all of its warnings cut at once. So a new route that
+  it both teaches and cuts is as new as the request.
 - A message renews the links of each route that it teaches, up to the first that the radio still
   distrusts afterwards. A hop that works renews its link, but teaches no route and ends no distrust.
 - Links work both ways, so a break cuts routes in both directions, for everyone who hears of it.
