@@ -55,7 +55,9 @@ mistake, and nothing is simulated:
 - **Discover.** A sender with no route floods a request 1 hop, then 2, 4, 8 and so on. Each relay
   adds its name. The target replies, and so does a relay that knows the rest of the way.
 - **Overhear.** Whoever hears a request, a reply, an error or a packet learns its route, in both
-  directions from the speaker. A packet's remaining hops are only believed up to a known break.
+  directions from the speaker. It only believes the route up to a link that it knows broke, unless
+  that very message has crossed the link. Only the radio that asked believes all of a reply, when
+  that arrives.
 - **Salvage.** A relay whose hop fails cuts its routes at that link, tells the sender, and sends the
   packet on by another route that it remembers. If it has none, the packet is dropped.
 
@@ -119,14 +121,17 @@ Proved of one radio, whatever it hears and in whatever order. Most of the claims
 `Radio.handle`.
 - **No loops.** No route, carried or remembered, names a radio twice.
 - **Breaks.** Right after a radio learns of a broken link, from its own failed hop, an error or a
-  request's warning, none of its routes crosses that link in either direction. It then distrusts the
-  link, so a packet that has yet to cross the link can't teach it that way again. The distrust lasts
-  until it crashes, is told to forget or hears any other route across the link. That route may be
-  stale, as in an overheard reply from a relay's memory, so a radio can go back to a broken link.
+  request's warning, none of its routes crosses that link in either direction. Until it crashes or
+  is told to forget, it remembers no way across that link again, unless it hears a message that has
+  crossed the link, or a reply that offers the link arrives at it as the radio that asked. That
+  reply may be stale, so a radio can go back to a broken link.
 - **Memory.** A radio learns the route of every request, reply, error and packet that it hears, and
-  makes up no others. It stops short only at a link that the same message calls broken, or at a
-  distrusted link that the packet has yet to cross. Until it crashes or is told to forget, it only
-  cuts a route at a link that has expired or that it learns is broken, and keeps the part before.
+  makes up no others. It stops short only at a link that the same message calls broken, or at a link
+  that it still distrusts. Until it crashes or is told to forget, it only cuts a route at a link
+  that has expired or that it learns is broken, and keeps the part before.
+- **Age.** A route keeps its age, even when a break or expiry cuts it, unless the radio hears a
+  message that teaches that route. What age it has then, and that the newest is chosen, are only
+  tested.
 - **Lifetime.** A link is renewed just when a message teaches it or the radio's own hop across it
   works, each time for one lifetime. When the radio is told the time, it cuts its routes at exactly
   the links whose time is up. That causes no transmission, distrust or warning, and ends no
@@ -175,7 +180,8 @@ Only tested, on examples and on random scenarios with jumps, walks and crashes:
 - Who hears each transmission, why a hop broke, and that relays' transmissions take 10ms.
 - Across a whole run, what the radios remember after each break, crash and `forget` and as links
   expire, and each route that they choose, agree with a plain model that reads the trace
-  (src/memories.tests).
+  (src/memories.tests). That covers the order of their routes' ages, which of two routes stays after
+  a cut, and that the newest of equally short ones is chosen.
 - A `forget` cuts off no transmission, and does nothing to a radio that's down.
 - Each flood's line in the report counts just the replies that answer it, going by their timing,
   even those that a crash cuts off (src/replies.tests).
@@ -183,16 +189,15 @@ Only tested, on examples and on random scenarios with jumps, walks and crashes:
   without crashes, since a transmission that's cut off isn't traced.
 - In a network where nothing moves or crashes, a packet arrives exactly if a chain of radios leads
   to its destination, even if radios forget.
-- In a network that has stopped changing, streams with a packet every 10ms to 70ms recover from
-  their stale routes, with or without a lifetime and resends, and after radios forget the breaks.
-  But not every stream does: with a lifetime, or a radio that keeps forgetting, a slower one can go
-  on losing packets for ever (REVIEWS.md, bug 1).
+- Once nothing moves, crashes or forgets any more, steady streams recover from their stale routes,
+  with or without a lifetime and resends. The random ones have a packet every 10ms to 70ms, or every
+  20s to 60s. Recovery isn't promised before then: a sender that's told to forget again and again
+  may keep relearning a broken link. One network is known in which a stream never recovers, with a
+  lifetime. It was built by hand, and is in examples/relapse.txt and NOTES.md.
 
 Only tested, on examples:
 - How a search starts, widens, waits and gives up, and that its later requests repeat its warnings.
 - The route that a reply carries, and that the target answers every copy of a request.
-- Of equally short routes, the newest is chosen. Neither renewal nor expiry makes a route newer.
-  But a route that's cut at a break then counts as the newest (REVIEWS.md, bug 2).
 - Reading the scenario, the report's words and the exit codes.
 
 Checked at run time: that an envelope's hop is on its route, that a radio isn't handed a packet for
@@ -201,10 +206,16 @@ so they don't rule out a panic there. That a run ends at all is only tested.
 
 Without a lifetime or `forget`, radios keep every route that isn't cut, so a large, busy run slows.
 With every radio walking, 50 radios and 6,000 packets took about half a second, and 1,000 radios and
-1,200 packets took 20 seconds and 160 MB. Crowds are slow too: searching for an unreachable radio
-among 400 that all hear each other took 4 seconds, and among 800, a minute. A lifetime can make a
-run take twice as long. Resends take the time of the traffic that they add: with `resends 10`, 1,000
-walking radios made over twice the transmissions, and took 80 seconds.
+1,200 packets took 20 seconds and 160 MB. Searching for an unreachable radio among 400 that all hear
+each other took half a second, and among 800, 2 seconds. A lifetime can make a run take twice as
+long. Resends take the time of the traffic that they add: with `resends 10`, 1,000 walking radios
+made over twice the transmissions, and took 80 seconds.
+
+Two gateways are timed by scripts in test/, which allow each a minute:
+- **A crashed gateway** takes 14 seconds. 64 radios in one room each send it a packet before it
+  crashes, and one after.
+- **A gateway that polls everyone** takes 11 seconds. One corner of a still grid of 30 by 30 radios
+  sends to all the others at once.
 
 The whole history is kept in memory, so a scenario within the limit can still need a lot. A million
 packets took 540 MB over one hop, 1.8 GB over 10 hops, and 4.7 GB over 30.
