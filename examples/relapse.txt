@@ -1,5 +1,5 @@
 # A stream that never stops going back to a broken link, though nothing moves after 5s. See the
-# first open question in NOTES.md. From 158s on, s tries s > x > d every 100s, and x salvages.
+# rule about recovery in NOTES.md. From 158s on, s tries s > x > d every 100s, and x salvages.
 lifetime 40s
 
 radio x 180 30
