@@ -1,6 +1,6 @@
 // What a run leaves behind: each packet's journey, and what each discovery and each radio cost.
 import ./messages { DiscoveryId, Message, PacketId, RequestId }
-import ./radio { Note, Progress, Step }
+import ./notes { Note, Progress, Step }
 import ./route { RadioId, Route }
 
 pub data Entry { time: Duration, radio: RadioId, step: Step }

@@ -4,7 +4,7 @@ import ./helpers { Ages }
 import ./history { History, Snapshot, Transmission }
 import ./messages { Envelope, PacketId }
 import ./network
-import ./radio { Step }
+import ./notes { Step }
 import ./route { Link, RadioId }
 import ./scenario { Cue, Scenario }
 import ./whole_runs { random_scenario, with_forgets, with_lifetime, with_resends }

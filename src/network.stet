@@ -3,7 +3,8 @@
 import ./field { Range, Track }
 import ./history { History, Snapshot, Transmission }
 import ./messages { Envelope, Message, PacketId, hop_time }
-import ./radio { Cause, Event, Radio, Step, Timer }
+import ./notes { Cause, Step }
+import ./radio { Event, Radio, Timer }
 import ./route { RadioId }
 import ./scenario { Action, Scenario }
 

@@ -1,6 +1,6 @@
 import ./helpers { route_of }
 import ./history { Attempt, Journey, Tally }
-import ./radio { Step }
+import ./notes { Step }
 import ./route { Link }
 
 // Each hears only the next.

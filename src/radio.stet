@@ -3,6 +3,7 @@
 import ./cache { Cache, finishes }
 import ./expiry { Expiry, Lifetime }
 import ./messages { Body, DiscoveryId, Envelope, Fate, Message, PacketId, Request, RequestId }
+import ./notes { Note, Step }
 import ./route { Link, LinkKey, RadioId, Route, crosses, crosses_any, stop_before }
 import ./search { Search }
 
@@ -18,29 +19,6 @@ pub type Event =
 
 // Set when a request goes out, in case nobody answers it.
 pub data Timer { target: RadioId, request: RequestId, wait: Duration }
-
-// Something that happened to a packet at this radio.
-pub type Step =
-  | waits(DiscoveryId)
-  | sent(Route)
-  | relayed
-  | hop_broke(addressee: RadioId, cause: Cause)
-  | salvaged(Route)
-  | told_of_break(Link)
-  | resent(number: Size, allowed: Size)
-  | delivered
-  | no_route_found
-  | no_substitute
-  | lost_in_crash
-  | sender_is_down
-
-// Only the network knows why a hop broke.
-pub type Cause = out_of_range | down
-
-pub type Progress = started(target: RadioId) | found(Route) | gave_up | cut_short
-
-// The radio's account of what it did. Notes are for the report, and don't go over the air.
-pub type Note = packet(PacketId, Step) | discovery(DiscoveryId, Progress)
 
 pub data Output {
   requests: List<Request> = [],

@@ -5,7 +5,7 @@ import ./helpers { route_of }
 import ./history { Entry, History, Journey, Tally, Transmission }
 import ./messages { Envelope, Fate, RequestId }
 import ./network
-import ./radio { Cause, Step }
+import ./notes { Cause, Step }
 import ./route { Link, RadioId }
 import ./scenario { Cue, Scenario }
 
