@@ -143,7 +143,7 @@ pub fn Cache.cut(edit self, breaks: [Link]) {
   }
 
   if breaks.any(link => @links.get(link.key()) == :works) {
-    @forget(Set.of(breaks.map(link => link.key())))
+    @shorten(Set.of(breaks.map(link => link.key())))
   }
 
   for link in breaks { @links[link.key()] = :broken }
@@ -191,7 +191,7 @@ pub fn Cache.take_in(edit self, routes: [Route], breaks: [Link]) {
 
 // Shortens every route that crosses one of the links, and what's left of it keeps its age. Unlike a
 // cut, this doesn't hold the links to be broken.
-pub fn Cache.forget(edit self, links: Set<LinkKey>) {
+pub fn Cache.shorten(edit self, links: Set<LinkKey>) {
   claim every way: List<RadioId> {
     @knows(way) == ((old self).knows(way) and not crosses_any(way, links))
   }

@@ -34,23 +34,23 @@ test "of two routes that one request's warnings make the same, the newer stays" 
   expect cache.routes() == [route_of([0, 2, 9]), route_of([0, 1, 9])]
 }
 
-test "forgetting a link shortens routes where they stand, and changes no trust" {
+test "routes that are shortened at a link stay where they stand, and no trust changes" {
   var cache = cache_of([[0, 1, 2, 3], [0, 4, 2, 1, 5], [0, 7, 8], [0, 6, 2]])
   cache.cut([Link { from: 8, to: 9 }])
-  cache.forget(Set.of([(1, 2), (0, 7), (8, 9)]))
+  cache.shorten(Set.of([(1, 2), (0, 7), (8, 9)]))
   expect cache.routes() == [route_of([0, 1]), route_of([0, 4, 2]), route_of([0, 6, 2])]
   expect cache.distrusts(Link { from: 8, to: 9 }) and not cache.distrusts(Link { from: 1, to: 2 })
 }
 
 test "of two routes that become the same at once, the newer stays" {
   var cache = cache_of([[0, 1, 9, 3], [0, 2, 9], [0, 1, 9, 4]])
-  cache.forget(Set.of([(3, 9), (4, 9)]))
+  cache.shorten(Set.of([(3, 9), (4, 9)]))
   expect cache.routes() == [route_of([0, 2, 9]), route_of([0, 1, 9])]
 }
 
 test "a route that becomes the beginning of another goes, though it's newer" {
   var cache = cache_of([[0, 1, 9, 3], [0, 2, 9], [0, 1, 9, 4]])
-  cache.forget(Set.of([(4, 9)]))
+  cache.shorten(Set.of([(4, 9)]))
   expect cache.routes() == [route_of([0, 1, 9, 3]), route_of([0, 2, 9])]
 }
 
@@ -61,7 +61,7 @@ type Step =
   | learn(List<Other>)
   | cut(from: Other, to: Other)
   | cut_first_hop(Other)
-  | forget(List<(Anyone, Other)>)
+  | shorten(List<(Anyone, Other)>)
 
 fn has_hop(radios: [RadioId], a: RadioId, b: RadioId) -> Bool {
   (any i in 1..radios.size { [radios[i - 1], radios[i]].sorted() == [a, b].sorted() })
@@ -92,8 +92,8 @@ test "agrees with a plain list of everything that's known" (steps: List<Step>, p
         known.retain(radios => not has_hop(radios, 0, to))
         ages.cut((a, b) => has_hop([a, b], 0, to))
       }
-      :forget(hops) => {
-        cache.forget(Set.of(hops.map(((from, to)) => Link { from, to }.key())))
+      :shorten(hops) => {
+        cache.shorten(Set.of(hops.map(((from, to)) => Link { from, to }.key())))
         known.retain(radios => not hops.any(((from, to)) => has_hop(radios, from, to)))
         ages.cut((a, b) => hops.any(((from, to)) => has_hop([a, b], from, to)))
       }

@@ -26,7 +26,7 @@ fn Mind.renew(edit self, a: RadioId, b: RadioId, now: Duration) {
   @renewed[(b, a)] = now
 }
 
-fn Mind.age(edit self, now: Duration, lifetime: Duration?) {
+fn Mind.expire(edit self, now: Duration, lifetime: Duration?) {
   limit = lifetime else return
   @ways.retain(way => every i in 1..way.size { now - @renewed[(way[i - 1], way[i])] < limit })
   for instant in Set.of(@renewed.values()).keys().sorted() {
@@ -156,7 +156,7 @@ fn Model.perform(edit self, cue: Cue) {
   match cue.action {
     :send(from, _) => {
       if @record.journeys[@packets].entries[0].step is not :sender_is_down {
-        @minds[from].age(cue.time, @lifetime)
+        @minds[from].expire(cue.time, @lifetime)
         @minds[from].waiting.push(@packets)
         @release(from, cue.time)
       }
@@ -166,7 +166,7 @@ fn Model.perform(edit self, cue: Cue) {
     :crash(radio) | :restart(radio) => @minds[radio] = Mind {}
     :forget(radio) => @minds[radio] = Mind { waiting: @minds[radio].waiting }
     :show(radio) => {
-      @minds[radio].age(cue.time, @lifetime)
+      @minds[radio].expire(cue.time, @lifetime)
       expect ways_in(@record.snapshots[@snapshots]) == @minds[radio].ways
       expect @record.snapshots[@snapshots].routes.map(route => route.radios)
         == @minds[radio].ages.routes
@@ -201,7 +201,7 @@ fn Model.carry(edit self, sent: Transmission) {
 
   for listener in sent.listeners {
     edit mind = @minds[listener]
-    mind.age(sent.time, @lifetime)
+    mind.expire(sent.time, @lifetime)
     taught = mind.overhear(listener, sent, route.radios)
     mind.cut(warnings(sent))
     for way in taught {
@@ -212,7 +212,7 @@ fn Model.carry(edit self, sent: Transmission) {
     @release(listener, sent.time)
   }
 
-  @minds[sent.speaker].age(sent.time, @lifetime)
+  @minds[sent.speaker].expire(sent.time, @lifetime)
   if failed_hop(sent) is some(envelope) {
     @recover(envelope, sent.time)
   } else if sent.message is :envelope(envelope) {

@@ -602,7 +602,7 @@ fn Radio.expire(edit self, now: Duration) {
         })
     }
 
-    @cache.forget(links)
+    @cache.shorten(links)
   }
 }
 

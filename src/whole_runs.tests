@@ -124,8 +124,9 @@ fn check_air(plan: Scenario, record: History) {
   }
 }
 
-// Whether the packet's sender crashed after it was given the packet, and by this time.
-fn has_forgotten(plan: Scenario, packet: Int, sender: RadioId, time: Duration) -> Bool {
+// Whether the packet's sender crashed after it was given the packet, and by this time. A `forget`
+// mustn't count, since it leaves the packet its resends.
+fn sender_has_crashed(plan: Scenario, packet: Int, sender: RadioId, time: Duration) -> Bool {
   var given = 0
   for cue in plan.cues {
     if cue.time > time { break }
@@ -147,7 +148,7 @@ fn check_journey(plan: Scenario, packet: Int, journey: Journey, record: History)
         and envelope.addressee() == journey.from
         and sent.listeners.has(journey.from)
         and resends.size < allowed
-        and not has_forgotten(plan, packet, journey.from, sent.time) {
+        and not sender_has_crashed(plan, packet, journey.from, sent.time) {
       step = Step.resent(resends.size + 1, allowed)
       resends.push(Entry { time: sent.time, radio: journey.from, step })
       droppers.push(envelope.route.first())
