@@ -2,8 +2,6 @@
 import bitset { BitSet }
 import ./route { Link, LinkKey, RadioId, Route, begins_any, crosses, crosses_any }
 
-type Belief = works | broken
-
 // Of two memories, the one with the higher `serial` is the newer.
 pub data Memory { route: Route, serial: Size }
 
@@ -16,9 +14,11 @@ pub type Cache {
   // dictionary order, so a route's beginnings and continuations can only be next to its own place.
   pub readonly memories: List<Memory>,
   next_serial: Size,
-  // The last that it learned of each link. A radio hears of each break many times, mostly of links
-  // that it doesn't use, and this also spares it a search of its routes.
-  links: Map<LinkKey, Belief>,
+  // The links that have been cut, and that no route has been learned across since.
+  distrusted: Set<LinkKey>,
+  // Every link on its routes, and some that lay beyond a cut. A radio hears of each break many
+  // times, mostly of links that it doesn't use, and this spares it a search of its routes.
+  maybe_used: Set<LinkKey>,
   // The radios on its routes. A radio is mostly asked for ones that it doesn't know, and this
   // spares it a search for those.
   named: BitSet,
@@ -28,8 +28,10 @@ pub type Cache {
     every radio in known.route.radios { @named.has(radio) }
   }
   claim every known in @memories {
-    every hop in 0..known.route.hops() { @links.get(known.route.link(hop).key()) == :works }
+    every hop in 0..known.route.hops() { @maybe_used.has(known.route.link(hop).key()) }
   }
+  // So none of its routes crosses a distrusted link.
+  claim every key in @maybe_used { not @distrusted.has(key) }
 
 pub spec fn Cache.avoids(self, link: Link) -> Bool {
   every known in @memories { not crosses(known.route.radios, link) }
@@ -56,7 +58,7 @@ pub spec fn Cache.is_source_of(self, memory: Memory) -> Bool {
 }
 
 pub fn Cache.new() -> Cache {
-  Cache { memories: [], next_serial: 0, links: Map(), named: BitSet() }
+  Cache { memories: [], next_serial: 0, distrusted: Set(), maybe_used: Set(), named: BitSet() }
 }
 
 // The oldest comes first.
@@ -64,8 +66,7 @@ pub fn Cache.routes(self) -> List<Route> {
   @memories.sorted_by(known => known.serial).map(known => known.route)
 }
 
-// Whether the link has been cut, and no route across it has been learned since.
-pub fn Cache.distrusts(self, link: Link) -> Bool { @links.get(link.key()) == :broken }
+pub fn Cache.distrusts(self, link: Link) -> Bool { @distrusted.has(link.key()) }
 
 pub spec fn Cache.trusts(self, way: [RadioId]) -> Bool {
   every i in 1..way.size { not @distrusts(Link { from: way[i - 1], to: way[i] }) }
@@ -100,13 +101,14 @@ pub fn Cache.learn(edit self, route: Route) {
   if position < @memories.size and @memories[position].route.starts_with(route) { return }
 
   for hop in 0..route.hops() {
-    invariant every done in 0..hop { @links.get(route.link(done).key()) == :works }
     invariant every key: LinkKey {
-      @links.get(key) == (old @links).get(key)
-        or (@links.get(key) == :works and any done in 0..hop { route.link(done).key() == key })
+      is_done = any done in 0..hop { route.link(done).key() == key }
+      @maybe_used.has(key) == ((old @maybe_used).has(key) or is_done)
+        and @distrusted.has(key) == ((old @distrusted).has(key) and not is_done)
     }
 
-    @links[route.link(hop).key()] = :works
+    key = route.link(hop).key()
+    if @maybe_used.add(key) { @distrusted.swap_remove(key) }
   }
 
   for done, radio in route.radios {
@@ -142,11 +144,11 @@ pub fn Cache.cut(edit self, breaks: [Link]) {
       == ((old self).distrusts(other) or any link in breaks { link.joins(other.from, other.to) })
   }
 
-  if breaks.any(link => @links.get(link.key()) == :works) {
+  if breaks.any(link => @maybe_used.has(link.key())) {
     @shorten(Set.of(breaks.map(link => link.key())))
   }
 
-  for link in breaks { @links[link.key()] = :broken }
+  for link in breaks { @distrusted.add(link.key()) }
 }
 
 // Learns the routes, and then cuts every route at each of the breaks.
@@ -204,6 +206,7 @@ pub fn Cache.shorten(edit self, links: Set<LinkKey>) {
   }
 
   @memories = without_spares(@memories.take())
+  for key in links { @maybe_used.swap_remove(key) }
   @named = radios_on(@memories)
 }
 
