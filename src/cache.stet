@@ -1,6 +1,6 @@
 // The routes that one radio remembers, and the links that it takes to be broken.
 import bitset { BitSet }
-import ./route { Link, LinkKey, RadioId, Route, begins_any, crosses, crosses_any }
+import ./route { Link, LinkKey, RadioId, Route, begins_any, crosses, crosses_any, keys_of }
 
 // Of two memories, the one with the higher `serial` is the newer.
 pub data Memory { route: Route, serial: Size }
@@ -68,23 +68,6 @@ pub fn Cache.routes(self) -> List<Route> {
 
 pub fn Cache.distrusts(self, link: Link) -> Bool { @distrusted.has(link.key()) }
 
-pub spec fn Cache.trusts(self, way: [RadioId]) -> Bool {
-  every i in 1..way.size { not @distrusts(Link { from: way[i - 1], to: way[i] }) }
-}
-
-// The route as far as its first link that's distrusted.
-pub fn Cache.trusted_part(self, route: Route) -> Route {
-  claim every way: List<RadioId> {
-    way.is_prefix_of(result.radios) == (way.is_prefix_of(route.radios) and @trusts(way))
-  }
-
-  for hop in 0..route.hops() {
-    if @distrusts(route.link(hop)) { return route.up_to(hop) }
-  }
-
-  route
-}
-
 pub fn Cache.learn(edit self, route: Route) {
   claim every way: List<RadioId> {
     @knows(way) == ((old self).knows(way) or (way.size > 1 and way.is_prefix_of(route.radios)))
@@ -144,11 +127,16 @@ pub fn Cache.cut(edit self, breaks: [Link]) {
       == ((old self).distrusts(other) or any link in breaks { link.joins(other.from, other.to) })
   }
 
-  if breaks.any(link => @maybe_used.has(link.key())) {
-    @shorten(Set.of(breaks.map(link => link.key())))
-  }
+  if breaks.any(link => @maybe_used.has(link.key())) { @shorten(keys_of(breaks)) }
+  prove every link in breaks { not @maybe_used.has(link.key()) }
+  for done, link in breaks {
+    invariant every key: LinkKey {
+      @distrusted.has(key)
+        == ((old @distrusted).has(key) or any cut in breaks[..done] { cut.key() == key })
+    }
 
-  for link in breaks { @distrusted.add(link.key()) }
+    @distrusted.add(link.key())
+  }
 }
 
 // Learns the routes, and then cuts every route at each of the breaks.
@@ -157,10 +145,6 @@ pub fn Cache.take_in(edit self, routes: [Route], breaks: [Link]) {
     @knows(way)
       == (((old self).knows(way) or (way.size > 1 and begins_any(way, routes)))
         and not any link in breaks { crosses(way, link) })
-  }
-
-  claim every way: List<RadioId> {
-    if way.size > 1 and begins_any(way, routes) { @knows(way) == @trusts(way) }
   }
 
   claim every known in @memories {
@@ -200,6 +184,7 @@ pub fn Cache.shorten(edit self, links: Set<LinkKey>) {
 
   claim every known in @memories { (old self).is_source_of(known) }
   claim every link: Link { @distrusts(link) == (old self).distrusts(link) }
+  claim every key in links { not @maybe_used.has(key) }
 
   for edit known in @memories {
     if known.route.before_any(links) is some(stump) { known.route = stump }

@@ -1,5 +1,4 @@
 // When each link that one radio remembers will expire.
-import ./cache { Cache }
 import ./route { Link, LinkKey, RadioId, Route, begins_any, crosses }
 
 pub type Lifetime = Duration where it > 0s
@@ -53,25 +52,39 @@ fn Expiry.renew_along(edit self, route: Route) {
     }
   }
 
+  claim if @lifetime is not none {
+    every way: List<RadioId> {
+      if (old self).times(way) or way.is_prefix_of(route.radios) { @times(way) }
+    }
+  }
+
   for hop in 0..route.hops() { @renew(route.link(hop)) }
+  prove @lifetime is none or @times(route.radios)
 }
 
-// Renews the links of each route, up to the first that's distrusted.
-pub fn Expiry.renew_trusted(edit self, routes: [Route], cache: Cache) {
+pub fn Expiry.renew_all(edit self, routes: [Route]) {
   claim @lifetime == old @lifetime and @now == old @now
   claim if @lifetime is some(lifetime) {
     every link: Link {
-      is_renewed = any way: List<RadioId> {
-        begins_any(way, routes) and cache.trusts(way) and crosses(way, link)
-      }
-
+      is_renewed = any way: List<RadioId> { begins_any(way, routes) and crosses(way, link) }
       @deadline(link.key())
         == if is_renewed { @now + lifetime } else { (old self).deadline(link.key()) }
     }
   }
 
-  if @lifetime is none { return }
-  for route in routes { @renew_along(cache.trusted_part(route)) }
+  claim if @lifetime is not none {
+    every way: List<RadioId> {
+      if (old self).times(way) or begins_any(way, routes) { @times(way) }
+    }
+  }
+
+  for done, route in routes {
+    invariant @lifetime is none or every way: List<RadioId> {
+      if (old self).times(way) or begins_any(way, routes[..done]) { @times(way) }
+    }
+
+    @renew_along(route)
+  }
 }
 
 // Moves on toward a time. If links expire by then, it stops at the first instant that any do, and

@@ -59,7 +59,8 @@ pub fn Envelope.arrives_at(self, radio: RadioId) -> Bool {
 pub fn Envelope.came_over(self, link: Link, listener: RadioId) -> Bool {
   claim result == (crosses(@route.radios[..@hop + 1], link) or link.joins(@speaker(), listener))
 
-  link.joins(@speaker(), listener) or (@route.find_link(link) is some(hop) and hop < @hop)
+  link.joins(@speaker(), listener)
+    or any hop in 0..@hop { link.joins(@route.radios[hop], @route.radios[hop + 1]) }
 }
 
 pub type Message = request(Request) | envelope(Envelope)

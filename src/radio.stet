@@ -4,7 +4,9 @@ import ./cache { Cache, finishes }
 import ./expiry { Expiry, Lifetime }
 import ./messages { Body, DiscoveryId, Envelope, Fate, Message, PacketId, Request, RequestId }
 import ./notes { Note, Step }
-import ./route { Link, LinkKey, RadioId, Route, crosses, crosses_any, stop_before }
+import ./route {
+  Link, LinkKey, RadioId, Route, begins_any, crosses, crosses_any, keys_of, stop_before,
+}
 import ./search { Search }
 
 pub type Event =
@@ -606,18 +608,19 @@ fn Radio.expire(edit self, now: Duration) {
   }
 }
 
-// Learns what a speaker's route teaches, short of the links that it doubts. Then it cuts every
-// route at each of the breaks, and renews what's left of the lesson.
-fn Radio.learn(edit self, route: Route, speaker: RadioId, doubts: Set<LinkKey>, breaks: [Link]) {
+// Learns the routes that a message teaches, and then cuts every route at the breaks that it
+// reports.
+fn Radio.learn(edit self, take routes: List<Route>, breaks: [Link]) {
+  proved require every route in routes { route.first() == @id }
+
   claim every way: List<RadioId> {
     @cache.knows(way)
-      == (((old @cache).knows(way)
-          or (way.size > 1 and route.teaches(way, speaker, @id) and not crosses_any(way, doubts)))
+      == (((old @cache).knows(way) or (way.size > 1 and begins_any(way, old routes)))
         and not any link in breaks { crosses(way, link) })
   }
 
   claim every known in @cache.memories {
-    (old @cache).is_source_of(known) or route.teaches(known.route.radios, speaker, @id)
+    (old @cache).is_source_of(known) or begins_any(known.route.radios, old routes)
   }
 
   claim every link in breaks { @cache.distrusts(link) }
@@ -629,8 +632,7 @@ fn Radio.learn(edit self, route: Route, speaker: RadioId, doubts: Set<LinkKey>, 
 
   claim every link: Link {
     if (old @cache).distrusts(link) and not @cache.distrusts(link) {
-      not doubts.has(link.key())
-        and any way: List<RadioId> { route.teaches(way, speaker, @id) and crosses(way, link) }
+      any way: List<RadioId> { begins_any(way, old routes) and crosses(way, link) }
     }
   }
 
@@ -638,10 +640,7 @@ fn Radio.learn(edit self, route: Route, speaker: RadioId, doubts: Set<LinkKey>, 
   claim if @expiry.lifetime is some(lifetime) {
     every link: Link {
       is_renewed = any way: List<RadioId> {
-        route.teaches(way, speaker, @id)
-          and not crosses_any(way, doubts)
-          and @cache.knows(way)
-          and crosses(way, link)
+        begins_any(way, old routes) and @cache.knows(way) and crosses(way, link)
       }
 
       @expiry.deadline(link.key())
@@ -649,9 +648,23 @@ fn Radio.learn(edit self, route: Route, speaker: RadioId, doubts: Set<LinkKey>, 
     }
   }
 
-  fragments = stop_before(route.fragments(speaker, listener: @id), doubts)
-  @cache.take_in(fragments, breaks)
-  @expiry.renew_trusted(fragments, @cache)
+  @cache.take_in(routes, breaks)
+  if @expiry.lifetime is none { return }
+
+  // A message may report a break on the very route that it teaches, and renews nothing beyond that.
+  broken = keys_of(breaks)
+  prove every way: List<RadioId> {
+    crosses_any(way, broken) == any link in breaks { crosses(way, link) }
+  }
+
+  intact = stop_before(routes, broken)
+  prove every way: List<RadioId> {
+    if way.size > 1 {
+      begins_any(way, intact) == (begins_any(way, old routes) and @cache.knows(way))
+    }
+  }
+
+  @expiry.renew_all(intact)
 }
 
 fn Radio.send(edit self, packet: PacketId, target: RadioId, edit out: Output) {
@@ -791,7 +804,9 @@ fn Radio.hear_request(edit self, request: Request, edit out: Output) {
   }
 
   proof request.path.teaches_own_links(request.path.last(), @id)
-  @learn(request.path, request.path.last(), doubts: Set(), request.broken)
+
+  // A request has crossed every link of its path, so none is in doubt.
+  @learn(request.path.fragments(request.path.last(), listener: @id), request.broken)
   path = request.path.extended(@id) else return
 
   // The target answers every copy, so that the sender and the relays have spare routes.
@@ -807,6 +822,24 @@ fn Radio.hear_request(edit self, request: Request, edit out: Output) {
   } else if path.hops() < request.radius {
     out.requests.push(Request { ..request, path })
   }
+}
+
+// The routes that an envelope teaches it, each as far as the first link that it doubts.
+fn Radio.believed_routes(self, envelope: Envelope) -> List<Route> {
+  spec event = Event.heard(:envelope(envelope))
+  claim every route in result { route.first() == @id }
+  claim every way: List<RadioId> {
+    (way.size > 1 and begins_any(way, result))
+      == (teaches(event, way, @id) and not @doubts(way, event))
+  }
+
+  proof envelope.lesson().teaches_own_links(envelope.speaker(), @id)
+  doubts = @doubts_about(envelope)
+  prove every way: List<RadioId> {
+    if teaches(event, way, @id) { crosses_any(way, doubts) == @doubts(way, event) }
+  }
+
+  stop_before(envelope.lesson().fragments(envelope.speaker(), listener: @id), doubts)
 }
 
 // The links of the envelope's lesson that it goes on distrusting. A route may be older than the
@@ -855,33 +888,24 @@ fn Radio.hear_envelope(edit self, envelope: Envelope, edit out: Output) {
     }
   }
 
-  proof envelope.lesson().teaches_own_links(envelope.speaker(), @id)
-  doubts = @doubts_about(envelope)
-  prove every way: List<RadioId> {
-    if teaches(event, way, @id) { crosses_any(way, doubts) == @doubts(way, event) }
-  }
-
   prove every way: List<RadioId> {
     if @cache.knows(way) { not @doubts(way, event) }
   }
 
   breaks: List<Link> = if envelope.body is :error(broken, _, _) { [broken] } else { [] }
-  @learn(envelope.lesson(), envelope.speaker(), doubts, breaks)
-  if envelope.addressee() != @id { return }
-
-  has_arrived = envelope.route.last() == @id
-  if not has_arrived {
-    out.envelopes.push(Envelope { ..envelope, hop: envelope.hop + 1 })
-  }
-
-  match envelope.body {
-    :packet(packet) =>
-      out.notes.push(:packet(packet, if has_arrived { :delivered } else { :relayed }))
-    :reply(_, _) => {}
-    :error(broken, packet, _) => if has_arrived {
-      @unannounced.push_unique(broken)
-      out.notes.push(:packet(packet, :told_of_break(broken)))
+  @learn(@believed_routes(envelope), breaks)
+  if envelope.arrives_at(@id) {
+    match envelope.body {
+      :packet(packet) => out.notes.push(:packet(packet, :delivered))
+      :reply(_, _) => {}
+      :error(broken, packet, _) => {
+        @unannounced.push_unique(broken)
+        out.notes.push(:packet(packet, :told_of_break(broken)))
+      }
     }
+  } else if envelope.addressee() == @id {
+    out.envelopes.push(Envelope { ..envelope, hop: envelope.hop + 1 })
+    if envelope.body is :packet(packet) { out.notes.push(:packet(packet, :relayed)) }
   }
 }
 

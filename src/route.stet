@@ -15,6 +15,8 @@ pub type LinkKey = (RadioId, RadioId)
 
 pub fn Link.key(self) -> LinkKey { (min(@from, @to), max(@from, @to)) }
 
+pub fn keys_of(links: [Link]) -> Set<LinkKey> { Set.of(links.map(link => link.key())) }
+
 pub type Route { pub readonly radios: List<RadioId> }
   claim @radios.size > 0
   // No route names a radio twice.
@@ -85,22 +87,6 @@ pub spec fn crosses(radios: [RadioId], link: Link) -> Bool {
   })
 }
 
-// The position from which the route crosses the link.
-pub fn Route.find_link(self, link: Link) -> Size? {
-  claim (result is none) == not crosses(@radios, link)
-  claim if result is some(position) {
-    position < @hops()
-      and link.joins(@radios[position], @radios[position + 1])
-      and not crosses(@radios[..position + 1], link)
-  }
-
-  for position in 0..@hops() {
-    if link.joins(@radios[position], @radios[position + 1]) { return position }
-  }
-
-  none
-}
-
 pub spec fn begins_any(way: [RadioId], routes: [Route]) -> Bool {
   any route in routes { way.is_prefix_of(route.radios) }
 }
@@ -137,7 +123,11 @@ pub fn stop_before(take routes: List<Route>, links: Set<LinkKey>) -> List<Route>
   }
 
   if links.is_empty() { return routes }
-  routes.map(route => route.before_any(links) else route)
+  for edit route in routes {
+    if route.before_any(links) is some(stump) { route = stump }
+  }
+
+  routes
 }
 
 // Whether the way is a listener's hop to the start of a branch, and then some of the branch. If the

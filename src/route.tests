@@ -13,9 +13,9 @@ test "routes join only end to start, and only without a loop" {
 
 test "a link is found in either direction" {
   path = route_of([5, 6, 7])
-  expect path.find_link(Link { from: 6, to: 7 }) == 1
-  expect path.find_link(Link { from: 6, to: 5 }) == 0
-  expect path.find_link(Link { from: 5, to: 7 }) is none
+  expect path.before_any(keys_of([Link { from: 6, to: 7 }])) == route_of([5, 6])
+  expect path.before_any(keys_of([Link { from: 6, to: 5 }])) == route_of([5])
+  expect path.before_any(keys_of([Link { from: 5, to: 7 }])) is none
 }
 
 test "a bystander learns the way to both ends" {
