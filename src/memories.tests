@@ -5,9 +5,9 @@ import ./history { History, Snapshot, Transmission }
 import ./messages { Envelope, PacketId }
 import ./network
 import ./notes { Step }
+import ./random_scenarios { random_scenario, with_forgets, with_lifetime, with_resends }
 import ./route { Link, RadioId }
 import ./scenario { Cue, Scenario }
-import ./whole_runs { random_scenario, with_forgets, with_lifetime, with_resends }
 
 // The radios from the one that remembers it to some other. Every beginning is spelled out.
 type Way = List<RadioId>

@@ -2,9 +2,9 @@
 // from the request that it names. In random runs, that's compared with the lines that a user reads.
 import ./history { Transmission }
 import ./network
+import ./random_scenarios { random_scenario }
 import ./report { Names }
 import ./scenario { Scenario }
-import ./whole_runs { random_scenario }
 
 // A search, such as "r1 for r2", and the millisecond at which one of its requests left the sender.
 type Flood = (Text, Int)
