@@ -57,11 +57,7 @@ test "a route that becomes the beginning of another goes, though it's newer" {
 type Other = Int where 1 <= it <= 4
 type Anyone = Int where 0 <= it <= 4
 
-type Step =
-  | learn(List<Other>)
-  | cut(from: Other, to: Other)
-  | cut_first_hop(Other)
-  | shorten(List<(Anyone, Other)>)
+type Step = learn(List<Other>) | cut(from: Anyone, to: Other) | shorten(List<(Anyone, Other)>)
 
 fn has_hop(radios: [RadioId], a: RadioId, b: RadioId) -> Bool {
   (any i in 1..radios.size { [radios[i - 1], radios[i]].sorted() == [a, b].sorted() })
@@ -86,11 +82,6 @@ test "agrees with a plain list of everything that's known" (steps: List<Step>, p
         cache.cut([Link { from, to }])
         known.retain(radios => not has_hop(radios, from, to))
         ages.cut((a, b) => has_hop([a, b], from, to))
-      }
-      :cut_first_hop(to) => {
-        cache.cut([Link { from: 0, to }])
-        known.retain(radios => not has_hop(radios, 0, to))
-        ages.cut((a, b) => has_hop([a, b], 0, to))
       }
       :shorten(hops) => {
         cache.shorten(Set.of(hops.map(((from, to)) => Link { from, to }.key())))

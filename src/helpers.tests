@@ -9,6 +9,22 @@ pub fn route_of(radios: [RadioId]) -> Route {
   built
 }
 
+// The radios to which some chain of neighbors leads.
+pub fn reachable_from(
+  start: Int,
+  radio_count: Size,
+  are_neighbors: fn(Int, Int) -> Bool,
+) -> List<Int> {
+  var reached: List<Int> = [start]
+  for _ in 0..radio_count {
+    for id in 0..radio_count {
+      if reached.any(near => are_neighbors(near, id)) { reached.push_unique(id) }
+    }
+  }
+
+  reached
+}
+
 // A plain model of the ages of a radio's routes. The oldest comes first.
 pub data Ages { routes: List<List<RadioId>> = [] }
 

@@ -46,46 +46,50 @@ test "a bad scenario exits with 1, and a file that can't be read with 2" with sc
   })
 }
 
-test "too many packets exit with 1, and print only the line at fault" with scenarios {
-  stderr = "routes: line 5: a scenario can have at most 1,000,000 packets\n"
+// A refused line exits with 1, and prints nothing but the complaint.
+fn expect_refusal(input: Str, complaint: Str, options: Str = "") {
   with_tool(() => {
-    expect run_command("--trace", input: chain + "at 0s send ann bob every 1ms until 86400s")
-      == CommandResult { exit_code: 1, stderr }
+    expect run_command(options, input)
+      == CommandResult { exit_code: 1, stderr: "routes: {complaint}\n" }
   })
+}
+
+test "too many packets exit with 1, and print only the line at fault" with scenarios {
+  expect_refusal(
+    chain + "at 0s send ann bob every 1ms until 86400s",
+    "line 5: a scenario can have at most 1,000,000 packets",
+    options: "--trace",
+  )
 }
 
 test "a lifetime of 0 is a mistake on its line" with scenarios {
-  input = "radio a 0 0\nradio b 100 0\nradio c 200 0\nlifetime 0s\nat 0s send a c\n"
-  stderr = "routes: line 4: expected `lifetime TIME`, with a time above 0\n"
-  with_tool(() => {
-    expect run_command("", input) == CommandResult { exit_code: 1, stderr }
-  })
+  expect_refusal(
+    "radio a 0 0\nradio b 100 0\nradio c 200 0\nlifetime 0s\nat 0s send a c\n",
+    "line 4: expected `lifetime TIME`, with a time above 0",
+  )
 }
 
 test "the message for an unknown line names every kind of line" with scenarios {
-  stderr = "routes: line 2: expected `range METERS`, `lifetime TIME`, `resends COUNT`, "
-    + "`radio NAME X Y` or `at TIME ACTION`\n"
-  with_tool(() => {
-    expect run_command("", input: "radio ann 0 0\nforget ann\n")
-      == CommandResult { exit_code: 1, stderr }
-  })
+  expect_refusal(
+    "radio ann 0 0\nforget ann\n",
+    "line 2: expected `range METERS`, `lifetime TIME`, `resends COUNT`, "
+      + "`radio NAME X Y` or `at TIME ACTION`",
+  )
 }
 
 test "the message for an unknown action names `forget`" with scenarios {
-  input = "radio ann 0 0\nradio bob 50 0\nat 1s forget ann\nat 2s forget ann bob\n"
-  stderr = "routes: line 4: expected `send FROM TO [every TIME until TIME]`, "
-    + "`move NAME X Y [over TIME]`, `crash NAME`, `restart NAME`, `forget NAME` or `show NAME`\n"
-  with_tool(() => {
-    expect run_command("", input) == CommandResult { exit_code: 1, stderr }
-  })
+  expect_refusal(
+    "radio ann 0 0\nradio bob 50 0\nat 1s forget ann\nat 2s forget ann bob\n",
+    "line 4: expected `send FROM TO [every TIME until TIME]`, "
+      + "`move NAME X Y [over TIME]`, `crash NAME`, `restart NAME`, `forget NAME` or `show NAME`",
+  )
 }
 
 test "a second `resends` line is a mistake" with scenarios {
-  input = "resends 10\nradio a 0 0\nradio b 100 0\nradio c 200 0\nresends 10\n"
-  stderr = "routes: line 5: the resends are already set\n"
-  with_tool(() => {
-    expect run_command("", input) == CommandResult { exit_code: 1, stderr }
-  })
+  expect_refusal(
+    "resends 10\nradio a 0 0\nradio b 100 0\nradio c 200 0\nresends 10\n",
+    "line 5: the resends are already set",
+  )
 }
 
 test "shows the air and a radio's routes, before and after a break" with scenarios {

@@ -1,4 +1,4 @@
-import ./helpers { route_of }
+import ./helpers { reachable_from, route_of }
 import ./history { Attempt, Journey, Tally }
 import ./notes { Step }
 import ./route { Link }
@@ -122,17 +122,8 @@ type Cell = Int where 0 <= it <= 4
 type Pick = Int where 0 <= it <= 11
 type Pause = Int where 0 <= it <= 40
 
-fn reachable_from(start: Int, cells: [(Cell, Cell)]) -> List<Int> {
-  var reached: List<Int> = [start]
-  for _ in cells {
-    for id, (x, y) in cells {
-      is_near =
-        reached.any(near => (cells[near].0 - x).abs() <= 1 and (cells[near].1 - y).abs() <= 1)
-      if is_near { reached.push_unique(id) }
-    }
-  }
-
-  reached
+fn touch(a: (Cell, Cell), b: (Cell, Cell)) -> Bool {
+  (a.0 - b.0).abs() <= 1 and (a.1 - b.1).abs() <= 1
 }
 
 test "in a still network, a packet arrives exactly if a chain leads to its destination" (
@@ -157,7 +148,8 @@ test "in a still network, a packet arrives exactly if a chain leads to its desti
   }
 
   for journey in play(text).journeys {
-    is_reachable = reachable_from(journey.from, cells).has(journey.to)
+    reachable = reachable_from(journey.from, cells.size, (a, b) => touch(cells[a], cells[b]))
+    is_reachable = reachable.has(journey.to)
     expect journey.entries.last()?.step == if is_reachable { :delivered } else { :no_route_found }
   }
 }

@@ -1,6 +1,7 @@
 // Random networks that change and then stay still. Stale routes may cost a stream its first
 // packets, but whatever its rate, and whatever other streams are overheard, it has to recover.
 import random
+import ./helpers { reachable_from }
 import ./network
 import ./scenario
 
@@ -16,20 +17,24 @@ fn Place.reaches(self, other: Place) -> Bool {
   @is_running and other.is_running and dx * dx + dy * dy <= 100 * 100
 }
 
-fn reachable_from(start: Int, places: [Place]) -> List<Int> {
-  var reached: List<Int> = [start]
-  for _ in places {
-    for id, place in places {
-      if reached.any(near => places[near].reaches(place)) { reached.push_unique(id) }
-    }
-  }
+// Declares the radios, and returns where they are.
+fn add_random_radios(edit text: Text, edit rng: random.Rng) -> List<Place> {
+  places = List.filled_by(radio_count, _ => random_place(edit rng))
+  for id, place in places { text.add("radio r{id} {place.x} {place.y}\n") }
+  places
+}
 
-  reached
+fn random_send(edit rng: random.Rng) -> Text {
+  from = rng.below(radio_count)
+  "send r{from} r{(from + 1 + rng.below(radio_count - 1)) % radio_count}"
 }
 
 // `places` has where the radios end up.
 fn check_settled(text: Str, places: [Place], since: Duration) {
-  reachable = List.filled_by(radio_count, id => reachable_from(id, places))
+  reachable = List.filled_by(
+    radio_count,
+    id => reachable_from(id, radio_count, (a, b) => places[a].reaches(places[b])),
+  )
   for journey in network.run(scenario.parse(text)).journeys {
     if journey.start < since { continue }
     is_reachable = reachable[journey.from].has(journey.to)
@@ -41,17 +46,12 @@ fn check_settled(text: Str, places: [Place], since: Duration) {
 }
 
 fn check_recovery(seed: u32, settings: Str = "", forgets: Size = 0) {
-  var rng = random.new(seed), text = "{settings}\n", places = List<Place>()
-  for id in 0..radio_count {
-    place = random_place(edit rng)
-    text.add("radio r{id} {place.x} {place.y}\n")
-    places.push(place)
-  }
+  var rng = random.new(seed), text = "{settings}\n"
+  var places = add_random_radios(edit text, edit rng)
 
   // Each sender finds a route first, and its stream begins after the changes.
   for _ in 0..1 + rng.below(6) {
-    from = rng.below(radio_count)
-    send = "send r{from} r{(from + 1 + rng.below(radio_count - 1)) % radio_count}"
+    send = random_send(edit rng)
     text.add("at 0s {send}\n")
     text.add("at {20_000 + rng.below(100)}ms {send} every {10 + 5 * rng.below(13)}ms until 25s\n")
   }
@@ -99,18 +99,13 @@ test "they recover though radios forget the breaks" (seed: u32) {
 // Streams so slow that their routes may expire between packets, so that senders keep asking, and
 // stale routes keep being offered and overheard.
 test "slow streams recover too, once nothing moves or forgets any more" (seed: u32) {
-  var rng = random.new(seed), text = "", places = List<Place>()
+  var rng = random.new(seed), text = ""
   if rng.chance(0.8) { text.add("lifetime {5 + rng.below(60)}s\n") }
   if rng.chance(0.3) { text.add("resends {1 + rng.below(3)}\n") }
-  for id in 0..radio_count {
-    place = random_place(edit rng)
-    text.add("radio r{id} {place.x} {place.y}\n")
-    places.push(place)
-  }
+  var places = add_random_radios(edit text, edit rng)
 
   for _ in 0..2 + rng.below(4) {
-    from = rng.below(radio_count)
-    send = "send r{from} r{(from + 1 + rng.below(radio_count - 1)) % radio_count}"
+    send = random_send(edit rng)
     text.add("at {rng.below(30)}s {send} every {20 + 10 * rng.below(5)}s until 900s\n")
   }
 
