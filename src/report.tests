@@ -1,10 +1,4 @@
-import ./network
-import ./scenario
-
-fn report_of(text: Str, keeps_trace: Bool = false) -> Text {
-  plan = scenario.parse(text)
-  report(network.run(plan, keeps_trace), Names { stations: plan.stations })
-}
+import ./printed { report_of, without_remarks }
 
 // From bob, there are two ways to dan: through cat, and through eve.
 const fork =
@@ -12,7 +6,7 @@ const fork =
 
 test "only hops that worked count as hops, but a broken one counts as a transmission" {
   printed = report_of(fork + "at 0s send ann dan\nat 1s move eve 170 -300\nat 2s send ann dan")
-  expect printed == """
+  expect printed == without_remarks("""
     Packet 1, ann to dan: delivered in 170ms, over 3 hops
        0.000s  ann has no route, and waits for discovery 1
        0.140s  ann sends it by ann > bob > cat > dan
@@ -20,7 +14,7 @@ test "only hops that worked count as hops, but a broken one counts as a transmis
        0.160s  cat relays it
        0.170s  dan receives it
 
-    Packet 2, ann to dan: delivered in 40ms, over 3 hops
+    Packet 2, ann to dan: delivered in 40ms, over 3 hops  <- not 4
        2.000s  ann sends it by ann > bob > eve > dan
        2.010s  bob relays it
        2.020s  the hop bob > eve breaks: eve is out of range
@@ -36,15 +30,15 @@ test "only hops that worked count as hops, but a broken one counts as a transmis
 
     Transmissions  packets  requests  replies  errors
       ann                2         3        0       0
-      bob                3         2        2       1
+      bob                3         2        2       1  <- 3 packets, with the hop to eve
       cat                2         1        1       0
       dan                0         0        2       0
       eve                0         1        1       0
 
     Delivered 2 of 2 packets.
-    Carrying packets took 7 transmissions, discovery 13, and reporting breaks 1.
+    Carrying packets took 7 transmissions, discovery 13, and reporting breaks 1.  <- not 6
 
-    """
+    """)
 }
 
 test "a packet that its sender sends again counts its time from the start, and its hops once" {
@@ -69,7 +63,7 @@ test "says how each packet was lost, and how each discovery failed" {
     at 9s send bob ann
     at 9s show bob
     """
-  expect report_of(text, keeps_trace: true) == """
+  expect report_of(text, keeps_trace: true) == without_remarks("""
     On the air
        0.010s  ann asks for bob: discovery 1, radius 1, path ann; heard by nobody
        1.040s  ann asks for bob: discovery 1, radius 1, path ann; heard by nobody
@@ -78,22 +72,22 @@ test "says how each packet was lost, and how each discovery failed" {
 
     Packet 1, ann to bob: not delivered
        0.000s  ann has no route, and waits for discovery 1
-       7.120s  ann drops it: no route was found
+       7.120s  ann drops it: no route was found  <- lost for want of a route
 
     Packet 2, bob to ann: not delivered
        8.000s  bob has no route, and waits for discovery 2
-       8.005s  bob crashes, and loses it
+       8.005s  bob crashes, and loses it  <- lost in a crash
 
     Packet 3, bob to ann: not delivered
-       9.000s  bob is down, and can't send it
+       9.000s  bob is down, and can't send it  <- never sent
 
-    Discovery 1, ann for bob: gave up after 7.12s, at a cost of 4 transmissions
+    Discovery 1, ann for bob: gave up after 7.12s, at a cost of 4 transmissions  <- failed
        0.000s  radius 1: 1 for the request, 0 for replies
        1.030s  radius 1: 1 for the request, 0 for replies
        3.060s  radius 1: 1 for the request, 0 for replies
        7.090s  radius 1: 1 for the request, 0 for replies
 
-    Discovery 2, bob for ann: cut short by a crash after 5ms, at a cost of 1 transmission
+    Discovery 2, bob for ann: cut short by a crash after 5ms, at a cost of 1 transmission  <- stopped
        8.000s  radius 1: 1 for the request, 0 for replies
 
     At 9.000s, bob remembers 0 routes
@@ -105,7 +99,7 @@ test "says how each packet was lost, and how each discovery failed" {
     Delivered 0 of 3 packets.
     Carrying packets took 0 transmissions, discovery 5, and reporting breaks 0.
 
-    """
+    """)
 }
 
 test "a radio's routes are listed by name" {
@@ -127,7 +121,7 @@ test "a reply from a relay's memory is charged to the flood that reached the rel
     at 0s send d e
     at 1s send a e
     """
-  expect report_of(text) == """
+  expect report_of(text) == without_remarks("""
     Packet 1, d to e: delivered in 30ms, over 1 hop
        0.000s  d has no route, and waits for discovery 1
        0.020s  d sends it by d > e
@@ -146,7 +140,7 @@ test "a reply from a relay's memory is charged to the flood that reached the rel
 
     Discovery 2, a for e: found a > b > c > d > e in 70ms, at a cost of 5 transmissions
        1.000s  radius 1: 1 for the request, 0 for replies
-       1.030s  radius 2: 2 for the request, 2 for replies
+       1.030s  radius 2: 2 for the request, 2 for replies  <- c's reply, and b passing it on
 
     Transmissions  packets  requests  replies  errors
       a                  1         2        0       0
@@ -158,7 +152,7 @@ test "a reply from a relay's memory is charged to the flood that reached the rel
     Delivered 2 of 2 packets.
     Carrying packets took 5 transmissions, discovery 7, and reporting breaks 0.
 
-    """
+    """)
 }
 
 test "a link expires one lifetime after its last renewal, before that instant's lines" {
