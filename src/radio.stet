@@ -9,6 +9,9 @@ import ./route {
 }
 import ./search { Search }
 
+part radio/salvage
+part radio/resending
+
 pub type Event =
   | send(packet: PacketId, target: RadioId)
   | heard(Message)        // whoever it was meant for
@@ -28,9 +31,6 @@ pub data Output {
   timers: List<Timer> = [],
   notes: List<Note> = [],
 }
-
-// One of a sender's own packets, and how often it has been resent.
-data Outgoing { target: RadioId, resends: Size = 0 }
 
 pub type Radio {
   pub readonly id: RadioId,
@@ -194,17 +194,6 @@ spec fn hands_over(event: Event, packet: PacketId, target: RadioId) -> Bool {
   }
 }
 
-// Whether the event tells a sender that a relay has dropped a packet which has resends left.
-spec fn Radio.owes_resend(self, event: Event, packet: PacketId) -> Bool {
-  event is :heard(:envelope(heard))
-    and heard.body is :error(_, about, :dropped)
-    and about == packet
-    and heard.addressee() == @id
-    and heard.route.last() == @id
-    and @outgoing.get(packet) is some(outgoing)
-    and outgoing.resends < @max_resends
-}
-
 // Whether it holds the packet, or the event hands that over or calls for a resend.
 spec fn Radio.has_to_send(self, event: Event, packet: PacketId, target: RadioId) -> Bool {
   @holds(packet, target)
@@ -360,70 +349,6 @@ pub fn Radio.handle(edit self, event: Event) -> Output {
   // A packet leaves its sender by a shortest remembered route.
   claim result.launches_by_best_routes(@cache)
 
-  // A salvaged packet keeps its destination, and its route keeps the radios that it has passed. The
-  // rest of that route is a remembered one.
-  claim if event is :hop_failed(failed) and failed.hop > 0 {
-    every envelope in result.envelopes {
-      if envelope.body is :packet(_) {
-        envelope.hop == failed.hop
-          and failed.route.radios[..failed.hop + 1].is_prefix_of(envelope.route.radios)
-          and envelope.route.last() == failed.route.last()
-          and @cache.knows(envelope.route.radios[envelope.hop..])
-      }
-    }
-  }
-
-  // It salvages the packet if any remembered way will do, and none of those is shorter.
-  claim if event is :hop_failed(failed) and failed.hop > 0 and failed.body is :packet(_) {
-    every way: List<RadioId> {
-      if (old @cache).knows(way)
-          and not crosses(way, failed.link())
-          and finishes(way, failed.route.radios[..failed.hop + 1], failed.route.last()) {
-        any envelope in result.envelopes {
-          envelope.body == failed.body and envelope.route.radios.size <= failed.hop + way.size
-        }
-      }
-    }
-  }
-
-  // Salvaged or not, it sends word of the break back the way that the packet came, and says which.
-  claim if event is :hop_failed(failed) and failed.hop > 0 and failed.body is :packet(packet) {
-    fate: Fate = if result.notes.has(:packet(packet, :no_substitute)) {
-      :dropped
-    } else {
-      :salvaged
-    }
-
-    any envelope in result.envelopes {
-      envelope.body == :error(failed.link(), packet, fate)
-        and envelope.hop == 0
-        and envelope.route.radios == failed.route.radios[..failed.hop + 1].reversed()
-    }
-  }
-
-  // It never calls a packet dropped that it's sending on, which would put two copies on the air.
-  claim if event is :hop_failed(_) {
-    every envelope in result.envelopes {
-      if envelope.body is :error(_, packet, :dropped) {
-        not any other in result.envelopes { other.body == :packet(packet) }
-      }
-    }
-  }
-
-  // It never answers a failed hop by sending something over the same hop.
-  claim if event is :hop_failed(failed) and failed.speaker() == @id {
-    every envelope in result.envelopes {
-      envelope.speaker() == @id and envelope.addressee() != failed.addressee()
-    }
-  }
-
-  // Nothing that it hears makes it begin a discovery, unless that's for a resend. The claims below
-  // cover those too, and so every discovery.
-  claim if event is :heard(:envelope(_)) and not result.requests.is_empty() {
-    opening_request(event, result) is not none
-      and any packet: PacketId { (old self).owes_resend(event, packet) }
-  }
-
   // Its next discovery warns of just the links that have failed its packets since the last one.
   claim if not wipes_memory(event) {
     every link: Link {
@@ -496,38 +421,6 @@ pub fn Radio.handle(edit self, event: Event) -> Output {
     }
   }
 
-  claim if event is :hop_failed(failed) and failed.hop > 0 and failed.body is :packet(packet) {
-    result.notes.has(:packet(packet, :no_substitute))
-      == not any envelope in result.envelopes { envelope.body == failed.body }
-  }
-
-  // It counts each packet's resends from when it's given the packet, until it crashes.
-  claim @max_resends == old @max_resends
-  claim every packet: PacketId {
-    before = (old @outgoing).get(packet)
-    if event is :crashed {
-      not @outgoing.has(packet)
-    } else if event is :send(given, target) and given == packet and @max_resends > 0 {
-      @outgoing.get(packet) == Outgoing { target, resends: 0 }
-    } else if (old self).owes_resend(event, packet) and before is some(was) {
-      @outgoing.get(packet) is some(now)
-        and now.target == was.target
-        and now.resends == was.resends + 1
-    } else {
-      @outgoing.get(packet) == before
-    }
-  }
-
-  // A packet only leaves its sender, or waits to, if it was waiting
-  // already, is new, has failed its first hop, or is reported dropped and has resends left.
-  claim every packet: PacketId {
-    every target: RadioId {
-      if @holds(packet, target) or result.launches(packet, target) {
-        (old self).has_to_send(event, packet, target)
-      }
-    }
-  }
-
   // It calls a packet delivered exactly when that reaches it as the end of its route.
   claim every packet: PacketId {
     result.notes.has(:packet(packet, :delivered))
@@ -536,6 +429,20 @@ pub fn Radio.handle(edit self, event: Event) -> Output {
         and heard.addressee() == @id
         and heard.route.last() == @id)
   }
+
+  // Salvage
+  claim salvages_by_a_remembered_way(event, self, result)
+  claim salvages_whenever_it_can(old self, event, result)
+  claim notes_a_packet_that_it_drops(event, result)
+  claim tells_the_sender_of_a_break(event, result)
+  claim never_sends_on_a_dropped_packet(event, result)
+  claim never_repeats_a_failed_hop(event, self, result)
+
+  // Resending
+  claim @max_resends == old @max_resends
+  claim counts_resends(old self, event, self)
+  claim sends_again_only_when_due(old self, event, self, result)
+  claim hearing_starts_a_discovery_only_to_resend(old self, event, result)
 
   var out = Output {}
   match event {
@@ -690,18 +597,6 @@ fn Radio.send(edit self, packet: PacketId, target: RadioId, edit out: Output) {
   } else {
     @start_search(target, [packet], edit out)
   }
-}
-
-// Sends a packet again if this is word for its sender that it was dropped, and it has resends left.
-fn Radio.resend(edit self, envelope: Envelope, edit out: Output) {
-  :error(_, packet, :dropped) = envelope.body else return
-  if not envelope.arrives_at(@id) { return }
-
-  Outgoing { target, resends } = @outgoing.get(packet) else return
-  if resends >= @max_resends { return }
-  @outgoing[packet].resends += 1
-  out.notes.push(:packet(packet, :resent(resends + 1, @max_resends)))
-  @send(packet, target, edit out)
 }
 
 fn Radio.start_search(edit self, target: RadioId, packets: [PacketId], edit out: Output) {
@@ -906,33 +801,6 @@ fn Radio.hear_envelope(edit self, envelope: Envelope, edit out: Output) {
   } else if envelope.addressee() == @id {
     out.envelopes.push(Envelope { ..envelope, hop: envelope.hop + 1 })
     if envelope.body is :packet(packet) { out.notes.push(:packet(packet, :relayed)) }
-  }
-}
-
-fn Radio.recover(edit self, envelope: Envelope, edit out: Output) {
-  broken = envelope.link()
-  @cache.cut([broken])
-
-  // A lost reply is made up for by the next request, and a lost error by the next packet's.
-  :packet(packet) = envelope.body else return
-  target = envelope.route.last()
-  if envelope.hop == 0 {
-    @unannounced.push_unique(broken)
-    @send(packet, target, edit out)
-    return
-  }
-
-  so_far = envelope.route.up_to(envelope.hop)
-
-  // The new route keeps the hops that are done, so the packet never comes back to a radio.
-  substitute = @cache.complete(so_far, target)
-  fate: Fate = if substitute is none { :dropped } else { :salvaged }
-  out.post(so_far.reversed(), :error(broken, packet, fate))
-  if substitute is some(route) {
-    out.notes.push(:packet(packet, :salvaged(route)))
-    out.envelopes.push(Envelope { ..envelope, route })
-  } else {
-    out.notes.push(:packet(packet, :no_substitute))
   }
 }
 

@@ -92,17 +92,6 @@ test "a packet is passed on by a relay, and kept by its destination" {
 
 const broken = Link { from: 2, to: 3 }
 
-test "a relay whose hop fails cuts its routes, and tells the sender" {
-  var radio = Radio(2, widest_radius: 8)
-  stuck = radio.gets(envelope_on([0, 1, 2, 3, 9], 1)).envelopes[0]
-  expect radio.handle(:hop_failed(stuck)) == Output {
-    envelopes: [envelope_on([2, 1, 0], 0, :error(broken, 7, :dropped))],
-    notes: [:packet(7, :no_substitute)],
-  }
-
-  expect radio.cache.routes() == [route_of([2, 1, 0])]
-}
-
 test "whoever hears an error cuts their routes, even in passing" {
   id = each(0, 1, 5)
   var radio = Radio(id, widest_radius: 8)
@@ -172,42 +161,6 @@ test "hearing a radio ends distrust of the link to it, whoever the message is fo
   var radio = warned_radio(3)
   _ = radio.gets(envelope_on([1, 2, 4], 1))
   expect radio.route_to(4) == route_of([3, 2, 4])
-}
-
-test "a sender whose first hop fails tries its other route, and then a discovery" {
-  var radio = Radio(0, widest_radius: 8)
-  for relay in [1, 2] { _ = radio.gets(envelope_on([relay, 9], 0)) }
-  first = radio.handle(:send(7, 9)).envelopes[0]
-  second = radio.handle(:hop_failed(first)).envelopes[0]
-  expect (first.route, second.route) == (route_of([0, 2, 9]), route_of([0, 1, 9]))
-  expect radio.handle(:hop_failed(second)).requests.size == 1
-}
-
-test "a reply or an error that can't go on causes no more traffic" {
-  var radio = Radio(1, widest_radius: 8)
-  body = each(Body.error(broken, 7, :dropped), Body.reply(first_request, route_of([0, 1, 2])))
-  stuck = radio.gets(envelope_on([2, 1, 0], 0, body)).envelopes[0]
-  expect radio.handle(:hop_failed(stuck)) == Output {}
-  expect radio.route_to(0) is none
-}
-
-test "a relay salvages a packet by a route that it overheard" {
-  var radio = Radio(2, widest_radius: 8)
-  _ = radio.gets(envelope_on([4, 5, 9], 0))
-  expect radio.handle(:hop_failed(envelope_on([0, 1, 2, 3, 9], 2))) == Output {
-    envelopes: [
-      envelope_on([2, 1, 0], 0, :error(broken, 7, :salvaged)),
-      envelope_on([0, 1, 2, 4, 5, 9], 2),
-    ],
-    notes: [:packet(7, :salvaged(route_of([0, 1, 2, 4, 5, 9])))],
-  }
-}
-
-test "a substitute can't go back through a radio that the packet has passed" {
-  var radio = Radio(2, widest_radius: 8)
-  _ = radio.gets(envelope_on([4, each(0, 1), 9], 0))
-  expect radio.handle(:hop_failed(envelope_on([0, 1, 2, 3, 9], 2))).notes
-    == [:packet(7, :no_substitute)]
 }
 
 test "a sender's next discovery warns of the break, and the one after doesn't" {
@@ -399,41 +352,6 @@ fn sender_with(max_resends: Size) -> Radio {
 
 fn word_that(fate: Fate, hop: Size = 1) -> Envelope {
   envelope_on([2, 1, 0], hop, :error(broken, 7, fate))
-}
-
-test "a resend's discovery warns of the break" {
-  var radio = sender_with(max_resends: 2)
-  out = radio.gets(word_that(:dropped))
-  expect out.requests == [Request { ..request_by([0], radius: 1), broken: [broken] }]
-  expect out.notes[..2] == [:packet(7, :told_of_break(broken)), :packet(7, :resent(1, 2))]
-}
-
-test "a salvage, an overheard error and a packet from before a crash cause no resend" {
-  var radio = sender_with(max_resends: 2)
-  told = Output { notes: [:packet(7, :told_of_break(broken))] }
-  expect radio.gets(word_that(:salvaged)) == told
-  expect radio.gets(word_that(:dropped, hop: 0)) == Output {}
-  _ = radio.handle(:crashed)
-  expect radio.gets(word_that(:dropped)) == told
-}
-
-test "a failed first hop neither uses up a resend nor gives one back" {
-  var radio = sender_with(max_resends: 1)
-  for relay in [4, 5, 6, 8] { _ = radio.gets(envelope_on([relay, 9], 0)) }
-  _ = radio.handle(:hop_failed(envelope_on([0, 8, 9], 0)))
-  resent = radio.gets(word_that(:dropped)).envelopes
-  expect resent == [envelope_on([0, 6, 9], 0)]
-  expect radio.handle(:hop_failed(resent[0])).envelopes == [envelope_on([0, 5, 9], 0)]
-  expect radio.gets(word_that(:dropped)).envelopes.is_empty()
-}
-
-test "packets that an error's route releases leave before the one that's resent" {
-  var radio = Radio(0, widest_radius: 8, max_resends: 1)
-  _ = radio.gets(envelope_on([4, 9], 0))
-  _ = radio.handle(:send(7, 9))
-  _ = radio.handle(:send(8, 2))
-  expect radio.gets(word_that(:dropped)).envelopes.map(sent => sent.body)
-    == [:packet(8), :packet(7)]
 }
 
 test "forgetting wipes routes, distrust and saved warnings" {
