@@ -1,5 +1,5 @@
 // What goes over the air.
-import ./route { Link, RadioId, Route, crosses }
+import ./route { Link, RadioId, Route }
 
 // How long one transmission takes.
 pub const hop_time = 10ms
@@ -53,14 +53,6 @@ pub fn Envelope.lesson(self) -> read Route {
 // Whether it's on its last hop, and that's to this radio.
 pub fn Envelope.arrives_at(self, radio: RadioId) -> Bool {
   @addressee() == radio and @route.last() == radio
-}
-
-// Whether the link is behind it, or is the one over which the listener hears it.
-pub fn Envelope.came_over(self, link: Link, listener: RadioId) -> Bool {
-  claim result == (crosses(@route.radios[..@hop + 1], link) or link.joins(@speaker(), listener))
-
-  link.joins(@speaker(), listener)
-    or any hop in 0..@hop { link.joins(@route.radios[hop], @route.radios[hop + 1]) }
 }
 
 pub type Message = request(Request) | envelope(Envelope)

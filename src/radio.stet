@@ -11,6 +11,7 @@ import ./search { Search }
 
 part radio/salvage
 part radio/resending
+part radio/distrust
 
 pub type Event =
   | send(packet: PacketId, target: RadioId)
@@ -76,58 +77,6 @@ spec fn Radio.searches_only_for_strangers(self) -> Bool {
 }
 
 spec fn wipes_memory(event: Event) -> Bool { event is :forget | :crashed }
-
-// The three ways to learn of a broken link.
-pub spec fn reports_break(event: Event, link: Link) -> Bool {
-  match event {
-    :hop_failed(envelope) => link.from == envelope.speaker() and link.to == envelope.addressee()
-    :heard(:envelope(envelope)) => envelope.body is :error(broken, _, _) and broken == link
-    :heard(:request(request)) => request.broken.has(link)
-    :send(_, _) | :hop_worked(_) | :woke(_) | :clock(_) | :forget | :crashed => false
-  }
-}
-
-spec fn is_reported_broken(way: [RadioId], event: Event) -> Bool {
-  match event {
-    :hop_failed(envelope) => crosses(way, envelope.link())
-    :heard(:envelope(envelope)) => envelope.body is :error(broken, _, _) and crosses(way, broken)
-    :heard(:request(request)) => any link in request.broken { crosses(way, link) }
-    :send(_, _) | :hop_worked(_) | :woke(_) | :clock(_) | :forget | :crashed => false
-  }
-}
-
-// Whether that very message has crossed the link, on its way to its speaker or from there to the
-// listener.
-spec fn has_crossed(message: Message, link: Link, listener: RadioId) -> Bool {
-  match message {
-    :request(request) =>
-      crosses(request.path.radios, link) or link.joins(request.path.last(), listener)
-    :envelope(envelope) => crosses(envelope.route.radios[..envelope.hop + 1], link)
-      or link.joins(envelope.speaker(), listener)
-  }
-}
-
-// Whether a reply arrives, on its last hop, at the radio that asked, and its route has the link.
-spec fn offers(message: Message, link: Link, asker: RadioId) -> Bool {
-  message is :envelope(envelope)
-    and envelope.body is :reply(_, found)
-    and envelope.addressee() == asker
-    and envelope.route.last() == asker
-    and crosses(found.radios, link)
-}
-
-// The two things that can end distrust of a link.
-spec fn vouches_for(event: Event, link: Link, listener: RadioId) -> Bool {
-  event is :heard(message)
-    and (has_crossed(message, link, listener) or offers(message, link, listener))
-}
-
-// Whether the way crosses a distrusted link that the event doesn't vouch for.
-spec fn Radio.doubts(self, way: [RadioId], event: Event) -> Bool {
-  (any link: Link {
-    @cache.distrusts(link) and not vouches_for(event, link, @id) and crosses(way, link)
-  })
-}
 
 // Every message teaches a route: a request's path, what a reply found, or else its own.
 spec fn teaches(event: Event, way: [RadioId], listener: RadioId) -> Bool {
@@ -221,35 +170,6 @@ spec fn Output.adds_only_packets_to(self, earlier: Output) -> Bool {
 
 // Everything that changes a radio, or that it transmits, goes through here.
 pub fn Radio.handle(edit self, event: Event) -> Output {
-  // Once it has learned of a broken link, none of its routes crosses it.
-  claim every link: Link {
-    if reports_break(event, link) { @cache.avoids(link) }
-  }
-
-  // Until it crashes or forgets, it goes on distrusting that link and remembers no way across it,
-  // unless a message has crossed the link or a reply to its own discovery offers it.
-  claim every link: Link {
-    is_still_broken = (old @cache).distrusts(link) and not vouches_for(event, link, @id)
-    if reports_break(event, link) or (is_still_broken and not wipes_memory(event)) {
-      @cache.distrusts(link) and @cache.avoids(link)
-    }
-  }
-
-  // It only distrusts a link that it has learned is broken, since it last crashed or forgot.
-  claim every link: Link {
-    if @cache.distrusts(link) {
-      not wipes_memory(event)
-        and ((old @cache).distrusts(link) or is_reported_broken([link.from, link.to], event))
-    }
-  }
-
-  // It only relents when it hears of a way across the link.
-  claim every link: Link {
-    if (old @cache).distrusts(link) and not @cache.distrusts(link) and not wipes_memory(event) {
-      any way: List<RadioId> { teaches(event, way, @id) and crosses(way, link) }
-    }
-  }
-
   // It remembers what it knew and what it has just heard, but for ways across a reported break, a
   // link that it still distrusts, or an expired link. It forgets nothing else, and makes nothing
   // up.
@@ -443,6 +363,11 @@ pub fn Radio.handle(edit self, event: Event) -> Output {
   claim counts_resends(old self, event, self)
   claim sends_again_only_when_due(old self, event, self, result)
   claim hearing_starts_a_discovery_only_to_resend(old self, event, result)
+
+  // Breaks and distrust
+  claim avoids_broken_links(old self, event, self)
+  claim distrusts_only_broken_links(old self, event, self)
+  claim relents_only_when_taught(old self, event, self)
 
   var out = Output {}
   match event {
@@ -717,50 +642,6 @@ fn Radio.hear_request(edit self, request: Request, edit out: Output) {
   } else if path.hops() < request.radius {
     out.requests.push(Request { ..request, path })
   }
-}
-
-// The routes that an envelope teaches it, each as far as the first link that it doubts.
-fn Radio.believed_routes(self, envelope: Envelope) -> List<Route> {
-  spec event = Event.heard(:envelope(envelope))
-  claim every route in result { route.first() == @id }
-  claim every way: List<RadioId> {
-    (way.size > 1 and begins_any(way, result))
-      == (teaches(event, way, @id) and not @doubts(way, event))
-  }
-
-  proof envelope.lesson().teaches_own_links(envelope.speaker(), @id)
-  doubts = @doubts_about(envelope)
-  prove every way: List<RadioId> {
-    if teaches(event, way, @id) { crosses_any(way, doubts) == @doubts(way, event) }
-  }
-
-  stop_before(envelope.lesson().fragments(envelope.speaker(), listener: @id), doubts)
-}
-
-// The links of the envelope's lesson that it goes on distrusting. A route may be older than the
-// news of a break, so it's no evidence for hops that the envelope hasn't made. But links come back,
-// so a radio believes the answer to its own discovery.
-fn Radio.doubts_about(self, envelope: Envelope) -> Set<LinkKey> {
-  claim every link: Link {
-    result.has(link.key())
-      == (@cache.distrusts(link)
-        and crosses(envelope.lesson().radios, link)
-        and not has_crossed(:envelope(envelope), link, @id)
-        and not offers(:envelope(envelope), link, @id))
-  }
-
-  var doubts = Set<LinkKey>()
-  if envelope.body is :reply(_, _) and envelope.arrives_at(@id) { return doubts }
-
-  // A packet or an error teaches its own route, so the hops behind it needn't be looked up.
-  lesson = envelope.lesson()
-  first_hop = if envelope.body is :reply(_, _) { 0 } else { envelope.hop }
-  for hop in first_hop..lesson.hops() {
-    link = lesson.link(hop)
-    if @cache.distrusts(link) and not envelope.came_over(link, @id) { doubts.add(link.key()) }
-  }
-
-  doubts
 }
 
 fn Radio.hear_envelope(edit self, envelope: Envelope, edit out: Output) {

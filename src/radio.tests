@@ -92,77 +92,6 @@ test "a packet is passed on by a relay, and kept by its destination" {
 
 const broken = Link { from: 2, to: 3 }
 
-test "whoever hears an error cuts their routes, even in passing" {
-  id = each(0, 1, 5)
-  var radio = Radio(id, widest_radius: 8)
-  _ = radio.gets(envelope_on([0, 1, 2, 3, 9], 2))
-  expect radio.route_to(9) is not none
-  _ = radio.gets(envelope_on([2, 1, 0], 0, :error(broken, 7, :dropped)))
-  expect radio.route_to(9) is none and radio.route_to(3) is none and radio.route_to(2) is not none
-}
-
-// It has heard that 2 > 3 is broken, though it had no route across that.
-fn warned_radio(id: RadioId) -> Radio {
-  var radio = Radio(id, widest_radius: 8)
-  _ = radio.gets(envelope_on([7, 8], 0, :error(broken, 6, :dropped)))
-  radio
-}
-
-test "a packet that has yet to cross a broken link only teaches the way as far as that" {
-  // Its sender, the relay that it reaches, and a bystander.
-  var radio = warned_radio(each(0, 2, 5))
-  for _ in 0..2 { _ = radio.gets(envelope_on([0, 1, 2, 3, 9], 1)) }
-  expect radio.route_to(3) is none and radio.route_to(9) is none
-  expect radio.route_to(1) is not none and radio.route_to(2) is not none
-}
-
-test "only its addressee knows that a packet is getting across a broken link" {
-  var addressee = warned_radio(3), bystander = warned_radio(5)
-  packet = envelope_on([0, 1, 2, 3, 9], 2)
-  _ = addressee.gets(packet)
-  _ = bystander.gets(packet)
-  expect addressee.route_to(0) == route_of([3, 2, 1, 0]) and addressee.route_to(9) is not none
-  expect bystander.route_to(0) == route_of([5, 2, 1, 0]) and bystander.route_to(3) is none
-}
-
-// Radio 5 asked, and 1 answers from memory with a way across 2 > 3.
-fn stale_reply(route: [RadioId], hop: Size) -> Envelope {
-  asked = RequestId { discovery: DiscoveryId { sender: 5, number: 0 }, attempt: 0 }
-  envelope_on(route, hop, :reply(asked, route_of(route.reversed() + [2, 3, 9])))
-}
-
-test "a link is believed again once a message crosses it, its own reply offers it, or it crashes" {
-  var radio = warned_radio(5)
-  _ = radio.handle(
-    each(
-      Event.heard(:request(request_by([0, 3, 2]))),
-      Event.heard(:envelope(envelope_on([2, 3, 4], 1))),
-      Event.heard(
-        :envelope(envelope_on([2, 3, 4], 1, :error(Link { from: 2, to: 6 }, 6, :dropped)))
-      ),
-      Event.heard(:envelope(envelope_on([3, 2, 0], 1, :reply(first_request, route_of([0, 2, 3]))))),
-      Event.heard(:envelope(stale_reply([1, 4, 5], 1))),
-      Event.crashed,
-    )
-  )
-
-  _ = radio.gets(envelope_on([1, 2, 3, 9], 0))
-  expect radio.route_to(9) == route_of([5, 1, 2, 3, 9])
-}
-
-test "a reply only teaches the way as far as a broken link, until it reaches the radio that asked" {
-  // Its relay, a bystander, and the asker, which overhears it a hop early.
-  var radio = warned_radio(each(4, 6, 5))
-  _ = radio.gets(stale_reply([1, 4, 5], 0))
-  expect radio.route_to(3) is none and radio.route_to(9) is none and radio.route_to(2) is not none
-}
-
-test "hearing a radio ends distrust of the link to it, whoever the message is for" {
-  var radio = warned_radio(3)
-  _ = radio.gets(envelope_on([1, 2, 4], 1))
-  expect radio.route_to(4) == route_of([3, 2, 4])
-}
-
 test "a sender's next discovery warns of the break, and the one after doesn't" {
   var radio = Radio(0, widest_radius: 8)
   _ = radio.gets(envelope_on([2, 1, 0], 1, :error(broken, 7, :dropped)))
