@@ -12,6 +12,7 @@ import ./search { Search }
 part radio/salvage
 part radio/resending
 part radio/distrust
+part radio/learning
 
 pub type Event =
   | send(packet: PacketId, target: RadioId)
@@ -77,19 +78,6 @@ spec fn Radio.searches_only_for_strangers(self) -> Bool {
 }
 
 spec fn wipes_memory(event: Event) -> Bool { event is :forget | :crashed }
-
-// Every message teaches a route: a request's path, what a reply found, or else its own.
-spec fn teaches(event: Event, way: [RadioId], listener: RadioId) -> Bool {
-  way.size > 1 and match event {
-    :heard(:request(request)) => request.path.teaches(way, request.path.last(), listener)
-    :heard(:envelope(envelope)) => match envelope.body {
-      :reply(_, found) => found.teaches(way, envelope.speaker(), listener)
-      :packet(_) | :error(_, _, _) => envelope.route.teaches(way, envelope.speaker(), listener)
-    }
-    :send(_, _) | :hop_failed(_) | :hop_worked(_) | :woke(_) | :clock(_) | :forget | :crashed =>
-      false
-  }
-}
 
 // The two things that start or restart a link's time. Of the ways that a message teaches, the radio
 // goes on to know just those that cross no link that it still distrusts.
@@ -170,24 +158,6 @@ spec fn Output.adds_only_packets_to(self, earlier: Output) -> Bool {
 
 // Everything that changes a radio, or that it transmits, goes through here.
 pub fn Radio.handle(edit self, event: Event) -> Output {
-  // It remembers what it knew and what it has just heard, but for ways across a reported break, a
-  // link that it still distrusts, or an expired link. It forgets nothing else, and makes nothing
-  // up.
-  claim if not wipes_memory(event) {
-    every way: List<RadioId> {
-      @cache.knows(way)
-        == (((old @cache).knows(way) or teaches(event, way, @id))
-          and not is_reported_broken(way, event)
-          and not (old self).doubts(way, event)
-          and not (event is :clock(now) and (old @expiry).cuts(way, now)))
-    }
-  }
-
-  // Neither a break nor expiry changes a route's age. Only a message that teaches the route can.
-  claim every known in @cache.memories {
-    (old @cache).is_source_of(known) or teaches(event, known.route.radios, @id)
-  }
-
   // A link's deadline is one lifetime after its last renewal, and stays until that comes.
   claim @expiry.lifetime == old @expiry.lifetime
   claim if @expiry.lifetime is some(lifetime) and not wipes_memory(event) {
@@ -369,6 +339,10 @@ pub fn Radio.handle(edit self, event: Event) -> Output {
   claim distrusts_only_broken_links(old self, event, self)
   claim relents_only_when_taught(old self, event, self)
 
+  // Learning
+  claim remembers_what_it_hears(old self, event, self)
+  claim keeps_the_ages_of_routes(old self, event, self)
+
   var out = Output {}
   match event {
     :send(packet, target) => {
@@ -438,65 +412,6 @@ fn Radio.expire(edit self, now: Duration) {
 
     @cache.shorten(links)
   }
-}
-
-// Learns the routes that a message teaches, and then cuts every route at the breaks that it
-// reports.
-fn Radio.learn(edit self, take routes: List<Route>, breaks: [Link]) {
-  proved require every route in routes { route.first() == @id }
-
-  claim every way: List<RadioId> {
-    @cache.knows(way)
-      == (((old @cache).knows(way) or (way.size > 1 and begins_any(way, old routes)))
-        and not any link in breaks { crosses(way, link) })
-  }
-
-  claim every known in @cache.memories {
-    (old @cache).is_source_of(known) or begins_any(known.route.radios, old routes)
-  }
-
-  claim every link in breaks { @cache.distrusts(link) }
-  claim every link: Link {
-    if @cache.distrusts(link) {
-      (old @cache).distrusts(link) or any cut in breaks { cut.joins(link.from, link.to) }
-    }
-  }
-
-  claim every link: Link {
-    if (old @cache).distrusts(link) and not @cache.distrusts(link) {
-      any way: List<RadioId> { begins_any(way, old routes) and crosses(way, link) }
-    }
-  }
-
-  claim @expiry.lifetime == old @expiry.lifetime and @expiry.now == old @expiry.now
-  claim if @expiry.lifetime is some(lifetime) {
-    every link: Link {
-      is_renewed = any way: List<RadioId> {
-        begins_any(way, old routes) and @cache.knows(way) and crosses(way, link)
-      }
-
-      @expiry.deadline(link.key())
-        == if is_renewed { @expiry.now + lifetime } else { (old @expiry).deadline(link.key()) }
-    }
-  }
-
-  @cache.take_in(routes, breaks)
-  if @expiry.lifetime is none { return }
-
-  // A message may report a break on the very route that it teaches, and renews nothing beyond that.
-  broken = keys_of(breaks)
-  prove every way: List<RadioId> {
-    crosses_any(way, broken) == any link in breaks { crosses(way, link) }
-  }
-
-  intact = stop_before(routes, broken)
-  prove every way: List<RadioId> {
-    if way.size > 1 {
-      begins_any(way, intact) == (begins_any(way, old routes) and @cache.knows(way))
-    }
-  }
-
-  @expiry.renew_all(intact)
 }
 
 fn Radio.send(edit self, packet: PacketId, target: RadioId, edit out: Output) {

@@ -67,15 +67,6 @@ test "the target answers every copy" {
   }
 }
 
-test "a bystander keeps quiet, and later uses what it overheard" {
-  var radio = Radio(3, widest_radius: 8)
-  expect radio.gets(envelope_on([4, 5, 6, 9], 1)) == Output {}
-  expect radio.handle(:send(7, 4)).envelopes == [envelope_on([3, 5, 4], 0)]
-
-  reply = envelope_on([3, 0], 0, :reply(first_request, route_of([0, 3, 5, 6, 9])))
-  expect radio.hears(request_by([0])) == Output { envelopes: [reply] }
-}
-
 test "a relay doesn't answer with a route that would loop" {
   var radio = Radio(3, widest_radius: 8)
   _ = radio.gets(envelope_on([1, 9], 0))
@@ -121,22 +112,6 @@ test "a radio doesn't warn of links that failed other radios' packets" {
   var radio = Radio(each(1, 5), widest_radius: 8)
   _ = radio.gets(envelope_on([2, 1, 0], 0, :error(broken, 7, :dropped)))
   expect radio.handle(:send(8, 9)).requests[0].broken.is_empty()
-}
-
-test "whoever hears a request learns the way back, from each copy" {
-  // A relay, and the target.
-  id = each(3, 9)
-  var radio = Radio(id, widest_radius: 8)
-  _ = radio.hears(request_by([0, 1, 2]))
-  _ = radio.hears(request_by([0, 4]))
-  expect radio.cache.routes() == [route_of([id, 2, 1, 0]), route_of([id, 4, 0])]
-  expect radio.handle(:send(7, 0)).envelopes == [envelope_on([id, 4, 0], 0)]
-}
-
-test "a sender learns its neighbors by hearing them forward its request" {
-  var radio = Radio(0, widest_radius: 8)
-  expect radio.hears(request_by([0, 1])) == Output {}
-  expect radio.cache.routes() == [route_of([0, 1])]
 }
 
 test "any overheard route ends a search, and only the search for its radio" {

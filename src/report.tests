@@ -591,144 +591,3 @@ test "a relay that forgets a break believes the next packet's route" {
 
     """
 }
-
-test "hearing of a break doesn't make an older route win over a newer one" {
-  text = """
-    radio d 140 0
-    radio a 0 0
-    radio b 70 60
-    radio c 70 -600
-    radio e 230 0
-    at 0s send a e
-    at 10s move c 70 -60
-    at 11s send c d
-    at 12s move b 0 90
-    at 13s crash e
-    at 14s send d e
-    at 30s send a d
-    """
-  expect report_of(text) == """
-    Packet 1, a to e: delivered in 170ms, over 3 hops
-       0.000s  a has no route, and waits for discovery 1
-       0.140s  a sends it by a > b > d > e
-       0.150s  b relays it
-       0.160s  d relays it
-       0.170s  e receives it
-
-    Packet 2, c to d: delivered in 30ms, over 1 hop
-      11.000s  c has no route, and waits for discovery 2
-      11.020s  c sends it by c > d
-      11.030s  d receives it
-
-    Packet 3, d to e: not delivered
-      14.000s  d sends it by d > e
-      14.010s  the hop d > e breaks: e is down
-      14.010s  d has no route, and waits for discovery 3
-      21.450s  d drops it: no route was found
-
-    Packet 4, a to d: delivered in 20ms, over 2 hops
-      30.000s  a sends it by a > c > d
-      30.010s  c relays it
-      30.020s  d receives it
-
-    Discovery 1, a for e: found a > b > d > e in 140ms, at a cost of 9 transmissions
-       0.000s  radius 1: 1 for the request, 0 for replies
-       0.030s  radius 2: 2 for the request, 0 for replies
-       0.080s  radius 4: 3 for the request, 3 for replies
-
-    Discovery 2, c for d: found c > d in 20ms, at a cost of 3 transmissions
-      11.000s  radius 1: 1 for the request, 2 for replies
-
-    Discovery 3, d for e: gave up after 7.44s, at a cost of 19 transmissions
-      14.010s  radius 1: 1 for the request, 0 for replies
-      14.040s  radius 2: 2 for the request, 0 for replies
-      14.090s  radius 4: 4 for the request, 0 for replies
-      15.180s  radius 4: 4 for the request, 0 for replies
-      17.270s  radius 4: 4 for the request, 0 for replies
-      21.360s  radius 4: 4 for the request, 0 for replies
-
-    Transmissions  packets  requests  replies  errors
-      d                  2         7        2       0
-      a                  2         7        1       0
-      b                  1         6        1       0
-      c                  2         6        0       0
-      e                  0         0        1       0
-
-    Delivered 3 of 4 packets.
-    Carrying packets took 7 transmissions, discovery 31, and reporting breaks 0.
-
-    """
-}
-
-test "a newer route that's cut at a break still wins over an older one" {
-  text = """
-    radio d 140 0
-    radio a 0 0
-    radio b 70 600
-    radio c 70 -60
-    radio e 230 0
-    at 0s send a d
-    at 10s move b 70 60
-    at 10s move c 70 -600
-    at 11s send b e
-    at 13s crash e
-    at 14s send d e
-    at 29s show a
-    at 30s send a d
-    """
-  expect report_of(text) == """
-    Packet 1, a to d: delivered in 90ms, over 2 hops
-       0.000s  a has no route, and waits for discovery 1
-       0.070s  a sends it by a > c > d
-       0.080s  c relays it
-       0.090s  d receives it
-
-    Packet 2, b to e: delivered in 90ms, over 2 hops
-      11.000s  b has no route, and waits for discovery 2
-      11.070s  b sends it by b > d > e
-      11.080s  d relays it
-      11.090s  e receives it
-
-    Packet 3, d to e: not delivered
-      14.000s  d sends it by d > e
-      14.010s  the hop d > e breaks: e is down
-      14.010s  d has no route, and waits for discovery 3
-      21.450s  d drops it: no route was found
-
-    Packet 4, a to d: delivered in 20ms, over 2 hops
-      30.000s  a sends it by a > b > d
-      30.010s  b relays it
-      30.020s  d receives it
-
-    Discovery 1, a for d: found a > c > d in 70ms, at a cost of 5 transmissions
-       0.000s  radius 1: 1 for the request, 0 for replies
-       0.030s  radius 2: 2 for the request, 2 for replies
-
-    Discovery 2, b for e: found b > d > e in 70ms, at a cost of 6 transmissions
-      11.000s  radius 1: 1 for the request, 0 for replies
-      11.030s  radius 2: 3 for the request, 2 for replies
-
-    Discovery 3, d for e: gave up after 7.44s, at a cost of 15 transmissions
-      14.010s  radius 1: 1 for the request, 0 for replies
-      14.040s  radius 2: 2 for the request, 0 for replies
-      14.090s  radius 4: 3 for the request, 0 for replies
-      15.180s  radius 4: 3 for the request, 0 for replies
-      17.270s  radius 4: 3 for the request, 0 for replies
-      21.360s  radius 4: 3 for the request, 0 for replies
-
-    At 29.000s, a remembers 2 routes
-      a > b > d
-      a > c > d
-
-    Transmissions  packets  requests  replies  errors
-      d                  2         7        2       0
-      a                  2         7        0       0
-      b                  2         7        0       0
-      c                  1         1        1       0
-      e                  0         0        1       0
-
-    Delivered 3 of 4 packets.
-    Carrying packets took 7 transmissions, discovery 26, and reporting breaks 0.
-
-    """
-}
