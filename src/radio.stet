@@ -13,6 +13,7 @@ part radio/salvage
 part radio/resending
 part radio/distrust
 part radio/learning
+part radio/lifetime
 
 pub type Event =
   | send(packet: PacketId, target: RadioId)
@@ -78,14 +79,6 @@ spec fn Radio.searches_only_for_strangers(self) -> Bool {
 }
 
 spec fn wipes_memory(event: Event) -> Bool { event is :forget | :crashed }
-
-// The two things that start or restart a link's time. Of the ways that a message teaches, the radio
-// goes on to know just those that cross no link that it still distrusts.
-spec fn Radio.renews(self, event: Event, link: Link) -> Bool {
-  (event is :hop_worked(crossed) and crossed.joins(link.from, link.to)) or any way: List<RadioId> {
-    teaches(event, way, @id) and @cache.knows(way) and crosses(way, link)
-  }
-}
 
 // The two ways for a sender to learn that a link has failed one of its own packets.
 spec fn fails_own_packet(event: Event, link: Link, sender: RadioId) -> Bool {
@@ -158,35 +151,6 @@ spec fn Output.adds_only_packets_to(self, earlier: Output) -> Bool {
 
 // Everything that changes a radio, or that it transmits, goes through here.
 pub fn Radio.handle(edit self, event: Event) -> Output {
-  // A link's deadline is one lifetime after its last renewal, and stays until that comes.
-  claim @expiry.lifetime == old @expiry.lifetime
-  claim if @expiry.lifetime is some(lifetime) and not wipes_memory(event) {
-    every link: Link {
-      @expiry.deadline(link.key())
-        == if @renews(event, link) {
-          @expiry.now + lifetime
-        } else if event is :clock(now) and (old @expiry).is_due(link.key(), now) {
-          none
-        } else {
-          (old @expiry).deadline(link.key())
-        }
-    }
-  }
-
-  claim if @expiry.lifetime is not none {
-    @expiry.now == if event is :clock(now) { now } else { old @expiry.now }
-  }
-
-  // Once it's told the time, every link that it remembers has some time left.
-  claim if event is :clock(now) and @expiry.lifetime is not none {
-    every way: List<RadioId> {
-      if @cache.knows(way) { @expiry.times(way) and not @expiry.cuts(way, now) }
-    }
-  }
-
-  // Neither expiry nor a hop that works makes it do anything.
-  claim if event is :clock(_) | :hop_worked(_) { result == Output {} }
-
   // It forwards a request only if it hasn't seen it, and then remembers it until it crashes. Any
   // other request that it transmits is its own.
   claim result.requests.size <= 1
@@ -343,6 +307,13 @@ pub fn Radio.handle(edit self, event: Event) -> Output {
   claim remembers_what_it_hears(old self, event, self)
   claim keeps_the_ages_of_routes(old self, event, self)
 
+  // Lifetime
+  claim @expiry.lifetime == old @expiry.lifetime
+  claim times_links_from_their_renewal(old self, event, self)
+  claim keeps_the_time(old self, event, self)
+  claim remembers_no_expired_link(event, self)
+  claim if event is :clock(_) | :hop_worked(_) { result == Output {} }  // Neither makes it act.
+
   var out = Output {}
   match event {
     :send(packet, target) => {
@@ -379,39 +350,6 @@ fn Radio.route_to(self, target: RadioId) -> Route? {
   claim if result is some(route) and route.hops() > 0 { @cache.prefers(route) }
 
   @cache.complete(Route.at(@id), target)
-}
-
-// One instant at a time, since the order decides which of two routes stays.
-fn Radio.expire(edit self, now: Duration) {
-  claim every way: List<RadioId> {
-    @cache.knows(way) == ((old @cache).knows(way) and not (old @expiry).cuts(way, now))
-  }
-
-  claim every known in @cache.memories { (old @cache).is_source_of(known) }
-  claim every link: Link { @cache.distrusts(link) == (old @cache).distrusts(link) }
-  claim @expiry.lifetime == old @expiry.lifetime
-    and (@expiry.lifetime is none or @expiry.now == now)
-  claim every key: LinkKey {
-    @expiry.deadline(key)
-      == if (old @expiry).is_due(key, now) { none } else { (old @expiry).deadline(key) }
-  }
-
-  while @expiry.advance(now) is some(links) {
-    invariant every key: LinkKey {
-      @expiry.deadline(key) == (old @expiry).deadline(key)
-        or (@expiry.deadline(key) is none and (old @expiry).is_due(key, now))
-    }
-
-    invariant every way: List<RadioId> {
-      @cache.knows(way)
-        == ((old @cache).knows(way) and every i in 1..way.size {
-          key = Link { from: way[i - 1], to: way[i] }.key()
-          @expiry.deadline(key) == (old @expiry).deadline(key)
-        })
-    }
-
-    @cache.shorten(links)
-  }
 }
 
 fn Radio.send(edit self, packet: PacketId, target: RadioId, edit out: Output) {

@@ -194,58 +194,6 @@ fn Radio.routes_at(edit self, now: Duration) -> List<List<RadioId>> {
   @cache.routes().map(route => route.radios)
 }
 
-test "hearing a known route renews its links, but doesn't make it newer" {
-  var radio = Radio(0, widest_radius: 8, lifetime: 10s)
-  for relay in [1, 2] { _ = radio.gets(envelope_on([relay, 9], 0)) }
-  _ = radio.handle(:clock(4s))
-  _ = radio.gets(envelope_on([1, 9], 0))
-  expect radio.routes_at(9999ms) == [[0, 1, 9], [0, 2, 9]]
-  expect radio.routes_at(10s) == [[0, 1, 9]]
-  expect radio.routes_at(14s).is_empty()
-}
-
-test "a message renews nothing beyond a link that's still distrusted" {
-  var radio = Radio(5, widest_radius: 8, lifetime: 10s)
-  _ = radio.gets(envelope_on([7, 3, 9], 0))
-  _ = radio.handle(:clock(4s))
-  _ = radio.gets(envelope_on([7, 3], 0, :error(broken, 6, :dropped)))
-  _ = radio.gets(envelope_on([1, 2, 3, 9], 0))
-  expect radio.routes_at(10s) == [[5, 7, 3], [5, 1, 2]]
-}
-
-test "a hop that works renews just its link, and teaches no route" {
-  var radio = Radio(0, widest_radius: 8, lifetime: 10s)
-  _ = radio.gets(envelope_on([1, 9], 0))
-  _ = radio.handle(:clock(4s))
-  for to in [1, 2] {
-    expect radio.handle(:hop_worked(Link { from: 0, to })) == Output {}
-  }
-
-  expect radio.routes_at(13999ms) == [[0, 1]]
-  expect radio.routes_at(14s).is_empty()
-}
-
-test "links that expired at different times are cut in that order, however late that's noticed" {
-  var radio = Radio(0, widest_radius: 8, lifetime: 10s)
-  routes: List<List<RadioId>> = [[1, 9, 3], [2, 9, 5], [1, 9, 4]]
-  for route in routes { _ = radio.gets(envelope_on(route, 0)) }
-  _ = radio.handle(:clock(1s))
-  _ = radio.gets(envelope_on([1, 9, 3], 0))
-  _ = radio.handle(:clock(5s))
-  for relay in [1, 2] { _ = radio.gets(envelope_on([relay, 9], 0)) }
-  expect radio.routes_at(12s) == [[0, 1, 9], [0, 2, 9]]
-}
-
-test "expiry causes no distrust or warning, and ends no distrust" {
-  var radio = Radio(5, widest_radius: 8, lifetime: 10s)
-  _ = radio.gets(envelope_on([1, 2, 3, 9], 0))
-  _ = radio.gets(envelope_on([7, 8], 0, :error(broken, 6, :dropped)))
-  expect radio.routes_at(10s).is_empty()
-  expect radio.handle(:send(7, 9)).requests[0].broken.is_empty()
-  _ = radio.gets(envelope_on([1, 2, 3, 9], 0))
-  expect radio.routes_at(10s) == [[5, 1, 2]]
-}
-
 // It has sent packet 7 by 0 > 1 > 2 > 3 > 9.
 fn sender_with(max_resends: Size) -> Radio {
   var radio = Radio(0, widest_radius: 8, max_resends: max_resends)
