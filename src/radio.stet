@@ -14,6 +14,7 @@ part radio/resending
 part radio/distrust
 part radio/learning
 part radio/lifetime
+part radio/forgetting
 
 pub type Event =
   | send(packet: PacketId, target: RadioId)
@@ -77,8 +78,6 @@ spec fn Radio.searches_only_for_strangers(self) -> Bool {
     if @cache.knows(way) { not @searches.has(way[way.size - 1]) }
   }
 }
-
-spec fn wipes_memory(event: Event) -> Bool { event is :forget | :crashed }
 
 // The two ways for a sender to learn that a link has failed one of its own packets.
 spec fn fails_own_packet(event: Event, link: Link, sender: RadioId) -> Bool {
@@ -221,36 +220,6 @@ pub fn Radio.handle(edit self, event: Event) -> Output {
     old @discoveries_started <= request.id.discovery.number < @discoveries_started
   }
 
-  // It forgets everything else in a crash, and transmits nothing as it goes down.
-  claim if event is :crashed {
-    @cache.memories.is_empty()
-      and @seen.is_empty()
-      and @searches.is_empty()
-      and @unannounced.is_empty()
-      and result.requests.is_empty()
-      and result.envelopes.is_empty()
-  }
-
-  // When it's told to forget, it's left with no route, distrust, deadline or saved warning.
-  claim if event is :forget {
-    @cache.memories.is_empty()
-      and (every link: Link {
-        not @cache.distrusts(link) and @expiry.deadline(link.key()) is none
-      })
-      and @unannounced.is_empty()
-  }
-
-  // That changes nothing else, such as its searches and resends, and it transmits and notes
-  // nothing.
-  claim if event is :forget {
-    result == Output {} and identical(self, Radio {
-      ..old self,
-      cache: @cache,
-      expiry: @expiry,
-      unannounced: @unannounced,
-    })
-  }
-
   // Any route ends a search, however it was learned.
   claim if (old self).searches_only_for_strangers() { @searches_only_for_strangers() }
 
@@ -313,6 +282,11 @@ pub fn Radio.handle(edit self, event: Event) -> Output {
   claim keeps_the_time(old self, event, self)
   claim remembers_no_expired_link(event, self)
   claim if event is :clock(_) | :hop_worked(_) { result == Output {} }  // Neither makes it act.
+
+  // Forgetting and crashes
+  claim forgetting_wipes_memory(event, self)
+  claim forgetting_changes_nothing_else(old self, event, self, result)
+  claim a_crash_wipes_everything(event, self, result)
 
   var out = Output {}
   match event {
@@ -535,50 +509,6 @@ fn Radio.hear_envelope(edit self, envelope: Envelope, edit out: Output) {
   } else if envelope.addressee() == @id {
     out.envelopes.push(Envelope { ..envelope, hop: envelope.hop + 1 })
     if envelope.body is :packet(packet) { out.notes.push(:packet(packet, :relayed)) }
-  }
-}
-
-// Unlike a crash, this keeps `seen`, or the radio could forward a request a second time.
-fn Radio.forget(edit self) {
-  @cache = Cache()
-  @expiry = Expiry(@expiry.lifetime, @expiry.now)
-  @unannounced.clear()
-}
-
-fn Radio.crash(edit self, edit out: Output) {
-  claim @cache.memories.is_empty()
-    and @seen.is_empty()
-    and @searches.is_empty()
-    and @unannounced.is_empty()
-  claim every packet: PacketId {
-    every target: RadioId {
-      if (old self).holds(packet, target) { out.notes.has(:packet(packet, :lost_in_crash)) }
-    }
-  }
-
-  claim every packet: PacketId {
-    out.notes.has(:packet(packet, :delivered)) == (old out).notes.has(:packet(packet, :delivered))
-  }
-
-  for _, search in @searches {
-    invariant every packet: PacketId {
-      every target: RadioId {
-        if @holds(packet, target) and not _rest.has(target) {
-          out.notes.has(:packet(packet, :lost_in_crash))
-        }
-      }
-    }
-
-    out.notes.push(:discovery(search.request.discovery, :cut_short))
-    out.note_all(search.packets(), :lost_in_crash)
-  }
-
-  self = Radio {
-    id: @id,
-    widest_radius: @widest_radius,
-    max_resends: @max_resends,
-    expiry: Expiry(@expiry.lifetime, @expiry.now),
-    discoveries_started: @discoveries_started,
   }
 }
 

@@ -137,22 +137,6 @@ test "any overheard route ends a search, and only the search for its radio" {
   expect radio.handle(:woke(other_timer)).requests.size == 1
 }
 
-test "a crash forgets routes, searches, seen requests and breaks, but not the count of discoveries" {
-  var radio = Radio(3, widest_radius: 8)
-  timer = radio.handle(:send(7, 9)).timers[0]
-  _ = radio.hears(request_by([0, 1]))
-  _ = radio.gets(envelope_on([2, 1, 3], 1, :error(Link { from: 2, to: 4 }, 6, :dropped)))
-  before = DiscoveryId { sender: 3, number: 0 }
-  expect radio.handle(:crashed)
-    == Output { notes: [:discovery(before, :cut_short), :packet(7, :lost_in_crash)] }
-
-  expect radio.cache.routes().is_empty()
-  expect radio.handle(:woke(timer)) == Output {}
-  expect radio.hears(request_by([0, 1])).requests == [request_by([0, 1, 3])]
-  after = radio.handle(:send(8, 9)).requests[0]
-  expect after.broken.is_empty() and after.id.discovery == DiscoveryId { sender: 3, number: 1 }
-}
-
 test "a discovery warns of every break since the last one, and of each only once" {
   var radio = Radio(0, widest_radius: 8)
   other = Link { from: 2, to: 4 }
@@ -169,13 +153,6 @@ test "a timer that's left over from one search doesn't hurry the next" {
   packet = radio.gets(envelope_on([9, 0], 0, :reply(first_request, route_of([0, 9])))).envelopes[0]
   expect radio.handle(:hop_failed(packet)).requests.size == 1
   expect radio.handle(:woke(stale)) == Output {}
-}
-
-test "a crash loses the packets that joined a search late too" {
-  var radio = Radio(0, widest_radius: 8)
-  for packet in [7, 8] { _ = radio.handle(:send(packet, 9)) }
-  expect radio.handle(:crashed).notes[1..]
-    == [:packet(7, :lost_in_crash), :packet(8, :lost_in_crash)]
 }
 
 test "a relay acts on the first copy of a request only, even if it didn't forward that" {
@@ -204,68 +181,6 @@ fn sender_with(max_resends: Size) -> Radio {
 
 fn word_that(fate: Fate, hop: Size = 1) -> Envelope {
   envelope_on([2, 1, 0], hop, :error(broken, 7, fate))
-}
-
-test "forgetting wipes routes, distrust and saved warnings" {
-  var radio = sender_with(max_resends: 0)
-  _ = radio.gets(word_that(:dropped))
-  expect radio.handle(:forget) == Output {}
-  expect radio.cache.routes().is_empty()
-  expect radio.handle(:send(8, 2)).requests[0].broken.is_empty()
-  _ = radio.gets(envelope_on([1, 2, 3, 9], 0))
-  expect radio.route_to(9) == route_of([0, 1, 2, 3, 9])
-}
-
-test "a radio that forgets doesn't forward a request again, or one that it has answered" {
-  var relay = Radio(3, widest_radius: 8), answerer = Radio(3, widest_radius: 8)
-  _ = answerer.gets(envelope_on([5, 9], 0))
-  expect relay.hears(request_by([0, 1])).requests.size == 1
-  expect answerer.hears(request_by([0, 1])).envelopes.size == 1
-
-  var radio = each(relay, answerer)
-  _ = radio.handle(:forget)
-  expect radio.hears(request_by([0, 2])) == Output {}
-  expect radio.hears(request_by([0, 2], attempt: 1))
-    == Output { requests: [request_by([0, 2, 3], attempt: 1)] }
-}
-
-test "a search goes on through forgetting, with its packets and its warnings" {
-  var radio = sender_with(max_resends: 0)
-  _ = radio.gets(word_that(:dropped))
-  timer = radio.handle(:send(8, 9)).timers[0]
-  _ = radio.handle(:send(9, 9))
-  _ = radio.handle(:forget)
-  expect radio.handle(:woke(timer)).requests
-    == [Request { ..request_by([0], radius: 2, attempt: 1), broken: [broken] }]
-  expect radio.gets(envelope_on([4, 9], 0)).envelopes.map(sent => sent.body)
-    == [:packet(8), :packet(9)]
-}
-
-test "forgetting neither uses up a resend nor gives one back" {
-  var radio = sender_with(max_resends: 2)
-  _ = radio.gets(word_that(:dropped))
-  _ = radio.gets(envelope_on([4, 9], 0))
-  _ = radio.handle(:forget)
-  expect radio.gets(word_that(:dropped)).notes.has(:packet(7, :resent(2, 2)))
-}
-
-test "a first hop that fails after forgetting is a new break, with no old route to fall back on" {
-  var radio = Radio(0, widest_radius: 8)
-  for relay in [1, 2] { _ = radio.gets(envelope_on([relay, 9], 0)) }
-  under_way = radio.handle(:send(7, 9)).envelopes[0]
-  _ = radio.handle(:forget)
-  out = radio.handle(:hop_failed(under_way))
-  expect out.envelopes.is_empty() and out.requests[0].broken == [Link { from: 0, to: 2 }]
-}
-
-test "a link that's learned again after forgetting lasts a whole lifetime" {
-  var radio = Radio(0, widest_radius: 8, lifetime: 10s)
-  _ = radio.gets(envelope_on([1, 9], 0))
-  _ = radio.handle(:clock(4s))
-  _ = radio.handle(:forget)
-  _ = radio.gets(envelope_on([1, 9], 0))
-  expect radio.routes_at(13999ms) == [[0, 1, 9]]
-  expect radio.routes_at(14s).is_empty()
 }
 
 // It remembers 20,000 routes, through neighbors from 100 to 299 and on to radios from 300 to 399.
