@@ -15,6 +15,7 @@ part radio/distrust
 part radio/learning
 part radio/lifetime
 part radio/forgetting
+part radio/requests
 
 pub type Event =
   | send(packet: PacketId, target: RadioId)
@@ -98,16 +99,6 @@ spec fn opening_request(event: Event, out: Output) -> Request? {
   }
 }
 
-// Whether the radio hears that flood's request, or a reply to it.
-spec fn belongs_to(event: Event, flood: RequestId) -> Bool {
-  match event {
-    :heard(:request(request)) => request.id == flood
-    :heard(:envelope(envelope)) => envelope.body is :reply(answered, _) and answered == flood
-    :send(_, _) | :hop_failed(_) | :hop_worked(_) | :woke(_) | :clock(_) | :forget | :crashed =>
-      false
-  }
-}
-
 spec fn Radio.holds(self, packet: PacketId, target: RadioId) -> Bool {
   @searches.get(target) is some(search)
     and (search.asked_for.has(packet) or search.latecomers.has(packet))
@@ -150,55 +141,6 @@ spec fn Output.adds_only_packets_to(self, earlier: Output) -> Bool {
 
 // Everything that changes a radio, or that it transmits, goes through here.
 pub fn Radio.handle(edit self, event: Event) -> Output {
-  // It forwards a request only if it hasn't seen it, and then remembers it until it crashes. Any
-  // other request that it transmits is its own.
-  claim result.requests.size <= 1
-  claim every request in result.requests {
-    if event is :heard(:request(heard)) {
-      request.id == heard.id and not (old @seen).has(heard.id) and @seen.has(heard.id)
-    } else {
-      request.id.discovery.sender == @id
-    }
-  }
-
-  // It adds its name and changes nothing else, and never takes a request past its radius.
-  claim if event is :heard(:request(heard)) and result.requests is [request] {
-    request.path.radios == heard.path.radios + [@id]
-      and request.path.radios.size <= heard.radius
-      and request == Request { ..heard, path: request.path }
-  }
-
-  claim if event is not :crashed {
-    every id in old @seen { @seen.has(id) }
-  }
-
-  // It doesn't ignore a new request that may go farther: it forwards it, or replies.
-  claim every id in @seen {
-    (old @seen).has(id) or (event is :heard(:request(heard)) and heard.id == id)
-  }
-
-  claim if event is :heard(:request(heard))
-      and not (old @seen).has(heard.id)
-      and not heard.path.radios.has(@id)
-      and heard.path.radios.size < heard.radius {
-    result.requests.size == 1 or result.envelopes.any(envelope => envelope.body is :reply(_, _))
-  }
-
-  // A reply names the flood that it answers, whether the radio makes it or passes it on.
-  claim every envelope in result.envelopes {
-    if envelope.body is :reply(flood, _) { belongs_to(event, flood) }
-  }
-
-  // A reply from memory offers the request's path, and then a way that it remembers.
-  claim if event is :heard(:request(heard)) and heard.target != @id {
-    every envelope in result.envelopes {
-      if envelope.body is :reply(_, found) {
-        heard.path.radios.is_prefix_of(found.radios)
-          and @cache.knows(found.radios[heard.path.radios.size..])
-      }
-    }
-  }
-
   // A packet leaves its sender by a shortest remembered route.
   claim result.launches_by_best_routes(@cache)
 
@@ -287,6 +229,16 @@ pub fn Radio.handle(edit self, event: Event) -> Output {
   claim forgetting_wipes_memory(event, self)
   claim forgetting_changes_nothing_else(old self, event, self, result)
   claim a_crash_wipes_everything(event, self, result)
+
+  // Requests and replies
+  claim result.requests.size <= 1
+  claim forwards_only_unseen_requests(old self, event, self, result)
+  claim remembers_requests_until_it_crashes(old self, event, self)
+  claim sees_only_requests_that_it_hears(old self, event, self)
+  claim forwards_or_answers_a_new_request(old self, event, self, result)
+  claim forwards_with_just_its_name_added(event, self, result)
+  claim replies_name_their_flood(event, result)
+  claim replies_with_a_way_that_it_knows(event, self, result)
 
   var out = Output {}
   match event {
@@ -435,39 +387,6 @@ fn Radio.finish_searches(edit self, edit out: Output) {
     search = @searches.swap_remove(target) else panic("a search is only finished once")
     out.notes.push(:discovery(search.request.discovery, :found(route)))
     out.launch_all(search.packets(), route)
-  }
-}
-
-fn Radio.hear_request(edit self, request: Request, edit out: Output) {
-  claim every way: List<RadioId> {
-    @cache.knows(way)
-      == (((old @cache).knows(way)
-          or (way.size > 1 and request.path.teaches(way, request.path.last(), @id)))
-        and not any link in request.broken { crosses(way, link) })
-  }
-
-  claim every way: List<RadioId> {
-    if @cache.knows(way) { not (old self).doubts(way, :heard(:request(request))) }
-  }
-
-  proof request.path.teaches_own_links(request.path.last(), @id)
-
-  // A request has crossed every link of its path, so none is in doubt.
-  @learn(request.path.fragments(request.path.last(), listener: @id), request.broken)
-  path = request.path.extended(@id) else return
-
-  // The target answers every copy, so that the sender and the relays have spare routes.
-  if request.target == @id {
-    out.post(path.reversed(), :reply(request.id, path))
-    return
-  }
-
-  if @seen.has(request.id) { return }
-  @seen.add(request.id)
-  if @cache.complete(path, request.target) is some(found) {
-    out.post(path.reversed(), :reply(request.id, found))
-  } else if path.hops() < request.radius {
-    out.requests.push(Request { ..request, path })
   }
 }
 
