@@ -16,6 +16,7 @@ part radio/learning
 part radio/lifetime
 part radio/forgetting
 part radio/requests
+part radio/discovery
 
 pub type Event =
   | send(packet: PacketId, target: RadioId)
@@ -73,32 +74,6 @@ pub fn Radio.new(
   Radio { id, widest_radius, max_resends, expiry: Expiry(lifetime) }
 }
 
-// Whether it remembers no way to any radio that it's searching for.
-spec fn Radio.searches_only_for_strangers(self) -> Bool {
-  every way: List<RadioId> {
-    if @cache.knows(way) { not @searches.has(way[way.size - 1]) }
-  }
-}
-
-// The two ways for a sender to learn that a link has failed one of its own packets.
-spec fn fails_own_packet(event: Event, link: Link, sender: RadioId) -> Bool {
-  reports_break(event, link) and match event {
-    :hop_failed(envelope) => envelope.hop == 0 and envelope.body is :packet(_)
-    :heard(:envelope(envelope)) =>
-      envelope.addressee() == sender and envelope.route.last() == sender
-    else => false
-  }
-}
-
-// The first request of a discovery that the event has made the radio begin.
-spec fn opening_request(event: Event, out: Output) -> Request? {
-  if event is not :heard(:request(_)) and out.requests is [request] and request.id.attempt == 0 {
-    request
-  } else {
-    none
-  }
-}
-
 spec fn Radio.holds(self, packet: PacketId, target: RadioId) -> Bool {
   @searches.get(target) is some(search)
     and (search.asked_for.has(packet) or search.latecomers.has(packet))
@@ -143,27 +118,6 @@ spec fn Output.adds_only_packets_to(self, earlier: Output) -> Bool {
 pub fn Radio.handle(edit self, event: Event) -> Output {
   // A packet leaves its sender by a shortest remembered route.
   claim result.launches_by_best_routes(@cache)
-
-  // Its next discovery warns of just the links that have failed its packets since the last one.
-  claim if not wipes_memory(event) {
-    every link: Link {
-      is_due = (old @unannounced).has(link) or fails_own_packet(event, link, @id)
-      if opening_request(event, result) is some(request) {
-        request.broken.has(link) == is_due and not @unannounced.has(link)
-      } else {
-        @unannounced.has(link) == is_due
-      }
-    }
-  }
-
-  // Each discovery takes a new number, even after a crash, so it isn't taken for an old one.
-  claim @id == old @id and @discoveries_started >= old @discoveries_started
-  claim if opening_request(event, result) is some(request) {
-    old @discoveries_started <= request.id.discovery.number < @discoveries_started
-  }
-
-  // Any route ends a search, however it was learned.
-  claim if (old self).searches_only_for_strangers() { @searches_only_for_strangers() }
 
   // A sender never loses a packet in silence. It keeps it, sends it, or notes why it's lost.
   claim every packet: PacketId {
@@ -240,6 +194,12 @@ pub fn Radio.handle(edit self, event: Event) -> Output {
   claim replies_name_their_flood(event, result)
   claim replies_with_a_way_that_it_knows(event, self, result)
 
+  // Discovery
+  claim @id == old @id and @discoveries_started >= old @discoveries_started
+  claim numbers_each_discovery_anew(old self, event, self, result)
+  claim warns_of_its_own_breaks(old self, event, self, result)
+  claim any_route_ends_a_search(old self, self)
+
   var out = Output {}
   match event {
     :send(packet, target) => {
@@ -303,93 +263,6 @@ fn Radio.send(edit self, packet: PacketId, target: RadioId, edit out: Output) {
   }
 }
 
-fn Radio.start_search(edit self, target: RadioId, packets: [PacketId], edit out: Output) {
-  discovery = DiscoveryId { sender: @id, number: @discoveries_started }
-  @discoveries_started += 1
-  out.notes.push(:discovery(discovery, :started(target)))
-  out.note_all(packets, :waits(discovery))
-
-  search = Search(discovery, @widest_radius, packets, broken: @unannounced.take())
-  out.ask(@id, target, search)
-  @searches[target] = search
-}
-
-fn Radio.wake(edit self, timer: Timer, edit out: Output) {
-  claim every packet: PacketId {
-    every target: RadioId {
-      if (old self).holds(packet, target) {
-        @holds(packet, target) or out.notes.has(:packet(packet, :no_route_found))
-      }
-    }
-  }
-
-  claim every packet: PacketId {
-    every target: RadioId {
-      if @holds(packet, target) { (old self).holds(packet, target) }
-    }
-  }
-
-  claim every request in out.requests {
-    (old out).requests.has(request) or request.id.discovery.sender == @id
-  }
-
-  // Timers aren't canceled, so this one's search may be over.
-  edit search = @searches.get(timer.target) else return
-  if search.request != timer.request { return }
-  if search.advance() {
-    out.ask(@id, timer.target, search)
-    return
-  }
-
-  out.notes.push(:discovery(search.request.discovery, :gave_up))
-  out.note_all(search.asked_for, :no_route_found)
-
-  // The network may have changed since the last request, so packets that came later get their own.
-  latecomers = copy search.latecomers
-  @searches.swap_remove(timer.target)
-  if not latecomers.is_empty() { @start_search(timer.target, latecomers, edit out) }
-}
-
-// Any route ends a search, whether it came in a reply or was overheard.
-fn Radio.finish_searches(edit self, edit out: Output) {
-  claim @searches_only_for_strangers()
-  claim out.adds_only_packets_to(old out)
-  claim if (old out).launches_by_best_routes(@cache) { out.launches_by_best_routes(@cache) }
-  claim every packet: PacketId {
-    every target: RadioId {
-      (@holds(packet, target) or out.launches(packet, target))
-        == ((old self).holds(packet, target) or (old out).launches(packet, target))
-    }
-  }
-
-  claim every packet: PacketId {
-    out.notes.has(:packet(packet, :delivered)) == (old out).notes.has(:packet(packet, :delivered))
-  }
-
-  targets = @searches.keys()
-  for done, target in targets {
-    invariant every way: List<RadioId> {
-      if @cache.knows(way) and @searches.has(way[way.size - 1]) {
-        any later in done..targets.size { targets[later] == way[way.size - 1] }
-      }
-    }
-
-    invariant every packet: PacketId {
-      every to: RadioId {
-        (@holds(packet, to) or out.launches(packet, to))
-          == ((old self).holds(packet, to) or (old out).launches(packet, to))
-      }
-    }
-
-    invariant if (old out).launches_by_best_routes(@cache) { out.launches_by_best_routes(@cache) }
-
-    route = @route_to(target) else continue
-    search = @searches.swap_remove(target) else panic("a search is only finished once")
-    out.notes.push(:discovery(search.request.discovery, :found(route)))
-    out.launch_all(search.packets(), route)
-  }
-}
-
 fn Radio.hear_envelope(edit self, envelope: Envelope, edit out: Output) {
   spec event = Event.heard(:envelope(envelope))
   claim every way: List<RadioId> {
@@ -439,19 +312,6 @@ fn Output.note_all(edit self, packets: [PacketId], step: Step) {
   }
 
   for packet in packets { @notes.push(:packet(packet, step)) }
-}
-
-fn Output.ask(edit self, sender: RadioId, target: RadioId, search: Search) {
-  id = search.request
-  @requests.push(Request {
-    id,
-    target,
-    radius: search.radius,
-    path: Route.at(sender),
-    broken: search.broken,
-  })
-
-  @timers.push(Timer { target, request: id, wait: search.wait() })
 }
 
 fn Output.post(edit self, route: Route, body: Body) {
