@@ -1,5 +1,9 @@
 // The rules that each radio follows. A radio knows nothing of positions or other radios' memories:
 // it's handed one event at a time, and answers with what it wants done.
+//
+// Each subject has a part in radio/, with its code and then what's claimed of it. Its tests are
+// beside it. Of the brief's three rules, the one about loops is a claim on `Route`, the one about
+// breaks is `avoids_broken_links`, and the one about requests is `forwards_only_unseen_requests`.
 import ./cache { Cache, finishes }
 import ./expiry { Expiry, Lifetime }
 import ./messages { Body, DiscoveryId, Envelope, Fate, Message, PacketId, Request, RequestId }
@@ -9,15 +13,15 @@ import ./route {
 }
 import ./search { Search }
 
+part radio/discovery
+part radio/requests
+part radio/learning
+part radio/distrust
+part radio/packets
 part radio/salvage
 part radio/resending
-part radio/distrust
-part radio/learning
 part radio/lifetime
 part radio/forgetting
-part radio/requests
-part radio/discovery
-part radio/packets
 
 pub type Event =
   | send(packet: PacketId, target: RadioId)
@@ -75,44 +79,17 @@ pub fn Radio.new(
   Radio { id, widest_radius, max_resends, expiry: Expiry(lifetime) }
 }
 
-// Everything that changes a radio, or that it transmits, goes through here.
+// Everything that changes a radio, or that it transmits, goes through here. So these claims hold
+// whatever it hears, and in whatever order. Their definitions call the radio `before` as it gets
+// the event, and `after` once it has answered with `out`.
 pub fn Radio.handle(edit self, event: Event) -> Output {
-  // Salvage
-  claim salvages_by_a_remembered_way(event, self, result)
-  claim salvages_whenever_it_can(old self, event, result)
-  claim notes_a_packet_that_it_drops(event, result)
-  claim tells_the_sender_of_a_break(event, result)
-  claim never_sends_on_a_dropped_packet(event, result)
-  claim never_repeats_a_failed_hop(event, self, result)
+  // Discovery (radio/discovery.stet)
+  claim @id == old @id and @discoveries_started >= old @discoveries_started
+  claim numbers_each_discovery_anew(old self, event, self, result)
+  claim warns_of_its_own_breaks(old self, event, self, result)
+  claim any_route_ends_a_search(old self, self)
 
-  // Resending
-  claim @max_resends == old @max_resends
-  claim counts_resends(old self, event, self)
-  claim sends_again_only_when_due(old self, event, self, result)
-  claim hearing_starts_a_discovery_only_to_resend(old self, event, result)
-
-  // Breaks and distrust
-  claim avoids_broken_links(old self, event, self)
-  claim distrusts_only_broken_links(old self, event, self)
-  claim relents_only_when_taught(old self, event, self)
-
-  // Learning
-  claim remembers_what_it_hears(old self, event, self)
-  claim keeps_the_ages_of_routes(old self, event, self)
-
-  // Lifetime
-  claim @expiry.lifetime == old @expiry.lifetime
-  claim times_links_from_their_renewal(old self, event, self)
-  claim keeps_the_time(old self, event, self)
-  claim remembers_no_expired_link(event, self)
-  claim if event is :clock(_) | :hop_worked(_) { result == Output {} }  // Neither makes it act.
-
-  // Forgetting and crashes
-  claim forgetting_wipes_memory(event, self)
-  claim forgetting_changes_nothing_else(old self, event, self, result)
-  claim a_crash_wipes_everything(event, self, result)
-
-  // Requests and replies
+  // Requests and replies (radio/requests.stet)
   claim result.requests.size <= 1
   claim forwards_only_unseen_requests(old self, event, self, result)
   claim remembers_requests_until_it_crashes(old self, event, self)
@@ -122,17 +99,46 @@ pub fn Radio.handle(edit self, event: Event) -> Output {
   claim replies_name_their_flood(event, result)
   claim replies_with_a_way_that_it_knows(event, self, result)
 
-  // Discovery
-  claim @id == old @id and @discoveries_started >= old @discoveries_started
-  claim numbers_each_discovery_anew(old self, event, self, result)
-  claim warns_of_its_own_breaks(old self, event, self, result)
-  claim any_route_ends_a_search(old self, self)
+  // Learning (radio/learning.stet)
+  claim remembers_what_it_hears(old self, event, self)
+  claim keeps_the_ages_of_routes(old self, event, self)
 
-  // Sending and relaying
+  // Breaks and distrust (radio/distrust.stet)
+  claim avoids_broken_links(old self, event, self)
+  claim distrusts_only_broken_links(old self, event, self)
+  claim relents_only_when_taught(old self, event, self)
+
+  // Sending and relaying (radio/packets.stet)
   claim result.launches_by_best_routes(@cache)
   claim never_loses_its_own_packet(old self, event, self, result)
   claim passes_on_what_reaches_it(event, self, result)
   claim notes_just_the_real_deliveries(event, self, result)
+
+  // Salvage (radio/salvage.stet)
+  claim salvages_by_a_remembered_way(event, self, result)
+  claim salvages_whenever_it_can(old self, event, result)
+  claim notes_a_packet_that_it_drops(event, result)
+  claim tells_the_sender_of_a_break(event, result)
+  claim never_sends_on_a_dropped_packet(event, result)
+  claim never_repeats_a_failed_hop(event, self, result)
+
+  // Resending (radio/resending.stet)
+  claim @max_resends == old @max_resends
+  claim counts_resends(old self, event, self)
+  claim sends_again_only_when_due(old self, event, self, result)
+  claim hearing_starts_a_discovery_only_to_resend(old self, event, result)
+
+  // Lifetime (radio/lifetime.stet)
+  claim @expiry.lifetime == old @expiry.lifetime
+  claim times_links_from_their_renewal(old self, event, self)
+  claim keeps_the_time(old self, event, self)
+  claim remembers_no_expired_link(event, self)
+  claim timing_links_is_silent(event, result)
+
+  // Forgetting and crashes (radio/forgetting.stet)
+  claim forgetting_wipes_memory(event, self)
+  claim forgetting_changes_nothing_else(old self, event, self, result)
+  claim crash_wipes_memory_and_searches(event, self, result)
 
   var out = Output {}
   match event {

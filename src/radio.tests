@@ -1,3 +1,5 @@
+// What the tests in radio/ share, and two tests of a radio's speed. The tests of each rule are
+// beside its part: first those of one radio, and then whole scenarios.
 import random
 import ./helpers { route_of }
 

@@ -1,3 +1,4 @@
+// How the report words and counts what happened. The radios' rules are tested in radio/.
 import ./printed { report_of, without_remarks }
 
 // From bob, there are two ways to dan: through cat, and through eve.

@@ -337,7 +337,7 @@ test "an error doesn't bring back a broken link that it hasn't crossed" {
       h > a > b > c > d > e
       h > g > s
 
-    At 7.000s, h remembers 2 routes  <- h has since overheard an error that was bound for a > s
+    At 7.000s, h remembers 2 routes  <- no h > a > s, though it heard a's error to s
       h > a > b > c > d
       h > g > s
 

@@ -77,7 +77,7 @@ spec fn forgetting_changes_nothing_else(
 
 // A crash erases its routes, seen requests, searches and saved warnings, and it transmits nothing
 // as it goes down.
-spec fn a_crash_wipes_everything(event: Event, after: Radio, out: Output) -> Bool {
+spec fn crash_wipes_memory_and_searches(event: Event, after: Radio, out: Output) -> Bool {
   if event is :crashed {
     after.cache.memories.is_empty()
       and after.seen.is_empty()

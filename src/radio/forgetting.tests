@@ -208,7 +208,7 @@ test "forgetting lets searches and transmissions go on, and leaves a radio down 
   expect report_of(text, keeps_trace: true) == without_remarks("""
     On the air
        0.010s  ann asks for bob: discovery 1, radius 1, path ann; heard by nobody
-       1.040s  ann asks for bob: discovery 1, radius 1, path ann; heard by bob  <- the search goes on
+       1.040s  ann asks for bob: discovery 1, radius 1, path ann; heard by bob  <- still asking
        1.050s  bob to ann: a reply with ann > bob; heard by ann
        1.060s  ann to bob: packet 1, by ann > bob; heard by bob
        2.010s  ann to bob: packet 2, by ann > bob; heard by bob

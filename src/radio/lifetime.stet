@@ -69,6 +69,11 @@ spec fn remembers_no_expired_link(event: Event, after: Radio) -> Bool {
   }
 }
 
+// Neither expiry nor a hop that works makes it do anything.
+spec fn timing_links_is_silent(event: Event, out: Output) -> Bool {
+  if event is :clock(_) | :hop_worked(_) { out == Output {} }
+}
+
 // ---- The terms of those claims ----
 
 // The two things that start or restart a link's time. Of the ways that a message teaches, the radio

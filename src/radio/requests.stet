@@ -62,7 +62,7 @@ spec fn remembers_requests_until_it_crashes(before: Radio, event: Event, after: 
   }
 }
 
-// It never takes a new request for one that it has seen.
+// A request only counts as seen once it has been heard.
 spec fn sees_only_requests_that_it_hears(before: Radio, event: Event, after: Radio) -> Bool {
   every id in after.seen {
     before.seen.has(id) or (event is :heard(:request(heard)) and heard.id == id)
