@@ -41,8 +41,8 @@ test "a bad scenario exits with 1, and a file that can't be read with 2" with sc
       == CommandResult { exit_code: 1, stderr }
     expect run_command("", input: [255])
       == CommandResult { exit_code: 1, stderr: "routes: the scenario isn't UTF-8 text\n" }
-    expect run_command("x")
-      == CommandResult { exit_code: 2, stderr: "routes: \"x\": no such file or folder\n" }
+    expect run_command("missing.txt")
+      == CommandResult { exit_code: 2, stderr: "routes: \"missing.txt\": no such file or folder\n" }
   })
 }
 

@@ -408,3 +408,43 @@ test "a relay that forgets a break believes the next packet's route" {
 
     """)
 }
+
+test "a crash loses a waiting packet or one on the air, and what it cuts off still counts" {
+  text = """
+    radio a 0 0
+    radio b 100 0
+    radio c 200 0
+    at 0s send a c
+    at 35ms restart a
+    at 1s send a c
+    at 1.085s crash b
+    """
+  expect report_of(text) == without_remarks("""
+    Packet 1, a to c: not delivered
+       0.000s  a has no route, and waits for discovery 1
+       0.035s  a crashes, and loses it  <- it was waiting
+
+    Packet 2, a to c: not delivered
+       1.000s  a has no route, and waits for discovery 2
+       1.070s  a sends it by a > b > c
+       1.080s  b relays it
+       1.085s  b crashes, and loses it  <- it was on the air
+
+    Discovery 1, a for c: cut short by a crash after 35ms, at a cost of 2 transmissions
+       0.000s  radius 1: 1 for the request, 0 for replies
+       0.030s  radius 2: 1 for the request, 0 for replies  <- cut off, but counted
+
+    Discovery 2, a for c: found a > b > c in 70ms, at a cost of 5 transmissions
+       1.000s  radius 1: 1 for the request, 0 for replies
+       1.030s  radius 2: 2 for the request, 2 for replies
+
+    Transmissions  packets  requests  replies  errors
+      a                  1         4        0       0
+      b                  1         1        1       0
+      c                  0         0        1       0
+
+    Delivered 0 of 2 packets.
+    Carrying packets took 2 transmissions, discovery 7, and reporting breaks 0.
+
+    """)
+}

@@ -166,3 +166,86 @@ test "a newer route that's cut at a break still wins over an older one" {
 
     """)
 }
+
+test "a route that a request both teaches and cuts is as new as the request" {
+  text = """
+    radio s 0 0
+    radio a 100 0
+    radio b 200 0
+    radio x 270 60
+    radio y 270 -60
+    radio h 340 0
+    at 0s send b h
+    at 1s send s b
+    at 2s crash b
+    at 3s send s b
+    at 4s restart b
+    at 4s restart x
+    at 4s crash y
+    at 4s show h
+    at 5s send s h
+    at 5.175s show h
+    at 5.175s send h b
+    """
+  expect report_of(text) == without_remarks("""
+    Packet 1, b to h: delivered in 90ms, over 2 hops
+       0.000s  b has no route, and waits for discovery 1
+       0.070s  b sends it by b > x > h
+       0.080s  x relays it
+       0.090s  h receives it
+
+    Packet 2, s to b: delivered in 20ms, over 2 hops
+       1.000s  s sends it by s > a > b
+       1.010s  a relays it
+       1.020s  b receives it
+
+    Packet 3, s to b: not delivered
+       3.000s  s sends it by s > a > b
+       3.010s  a relays it
+       3.020s  the hop a > b breaks: b is down
+       3.020s  a drops it: it knows no substitute route
+       3.030s  s hears that a > b is broken  <- so its next request warns of that
+
+    Packet 4, s to h: delivered in 200ms, over 4 hops
+       5.000s  s has no route, and waits for discovery 2
+       5.160s  s sends it by s > a > b > x > h
+       5.170s  a relays it
+       5.180s  b relays it
+       5.190s  x relays it
+       5.200s  h receives it
+
+    Packet 5, h to b: delivered in 20ms, over 2 hops
+       5.175s  h sends it by h > x > b  <- what that left of h > x > b > a > s
+       5.185s  x relays it
+       5.195s  b receives it
+
+    Discovery 1, b for h: found b > x > h in 70ms, at a cost of 9 transmissions
+       0.000s  radius 1: 1 for the request, 0 for replies
+       0.030s  radius 2: 4 for the request, 4 for replies
+
+    Discovery 2, s for h: found s > a > b > x > h in 160ms, at a cost of 11 transmissions
+       5.000s  radius 1: 1 for the request, 0 for replies
+       5.030s  radius 2: 2 for the request, 0 for replies
+       5.080s  radius 4: 4 for the request, 4 for replies
+
+    At 4.000s, h remembers 2 routes  <- the one through y is the newer here
+      h > x > b
+      h > y > b
+
+    At 5.175s, h remembers 2 routes
+      h > x > b
+      h > y > b
+
+    Transmissions  packets  requests  replies  errors
+      s                  3         3        0       0
+      a                  3         3        1       1
+      b                  2         3        1       0
+      x                  3         2        2       0
+      y                  0         1        1       0
+      h                  1         0        3       0
+
+    Delivered 4 of 5 packets.
+    Carrying packets took 12 transmissions, discovery 20, and reporting breaks 1.
+
+    """)
+}
