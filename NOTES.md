@@ -63,8 +63,9 @@
   even an overheard one.
 - The target answers every copy of a request. A relay answers only the first, and then doesn't
   forward it.
-- A sender's next discovery warns of the links that have failed its packets since the last one, or
-  since it last crashed or forgot. A hop that's under way as it forgets, and then fails, counts.
+- Every request of a discovery has the same warnings. They're the links that have failed the
+  sender's packets, even on their first hop, since its last discovery, crash or `forget`. A hop
+  that's under way as it forgets, and then fails, counts.
 
 ### Hops and tries
 - A sender whose first hop fails keeps the packet, and tries another route or a discovery.

@@ -1,29 +1,75 @@
 # Routes Found on Demand
 
-A simulation of battery radios that stay silent until they have something to send, after the
-Dynamic Source Routing protocol. You give movements, traffic and crashes. It prints each packet's
-journey, with its broken hops and substitute routes, and what each discovery and each radio cost.
+This program simulates battery radios that stay silent until they have something to send, after the
+Dynamic Source Routing protocol. Use it to see how such radios find routes, how they cope when one
+breaks, and what that costs them. You write a scenario of movements, traffic and crashes, and the
+program prints each packet's journey.
+
+## Running a scenario
+
+This scenario is in examples/detour.txt. It places five radios, each of which reaches 100 meters, so
+bob has two ways to dan: through cat and through eve. ann sends dan two packets, and eve leaves in
+between.
+
+    radio ann 0 0
+    radio bob 100 0
+    radio cat 170 60
+    radio dan 240 0
+    radio eve 170 -60
+    at 0s send ann dan
+    at 1s move eve 170 -300
+    at 2s send ann dan
+
+Build the program and run the scenario, from the project's top folder:
 
     stet build
-    tmp/main examples/valley.txt
-    tmp/main --trace examples/valley.txt    # also every transmission, and who heard it
+    tmp/main examples/detour.txt
 
-Part of what that prints:
+It prints this report:
 
-    Packet 3, ann to dan: delivered in 40ms, over 3 hops
-       5.000s  ann sends it by ann > bob > eve > dan
-       5.010s  bob relays it
-       5.020s  the hop bob > eve breaks: eve is out of range
-       5.020s  bob salvages it, by ann > bob > cat > dan
-       5.030s  ann hears that bob > eve is broken
-       5.030s  cat relays it
-       5.040s  dan receives it
+    Packet 1, ann to dan: delivered in 170ms, over 3 hops
+       0.000s  ann has no route, and waits for discovery 1
+       0.140s  ann sends it by ann > bob > cat > dan
+       0.150s  bob relays it
+       0.160s  cat relays it
+       0.170s  dan receives it
 
-With no file, it reads standard input. It exits with 0 even if packets were lost, with 1 for a
-mistake in the scenario, 2 for a wrong option or a file that can't be read, and 3 for lost output.
-A closed pipe, as after `| head`, ends it quietly with 141.
+    Packet 2, ann to dan: delivered in 40ms, over 3 hops
+       2.000s  ann sends it by ann > bob > eve > dan
+       2.010s  bob relays it
+       2.020s  the hop bob > eve breaks: eve is out of range
+       2.020s  bob salvages it, by ann > bob > cat > dan
+       2.030s  ann hears that bob > eve is broken
+       2.030s  cat relays it
+       2.040s  dan receives it
 
-## Scenarios
+    Discovery 1, ann for dan: found ann > bob > cat > dan in 140ms, at a cost of 13 transmissions
+       0.000s  radius 1: 1 for the request, 0 for replies
+       0.030s  radius 2: 2 for the request, 0 for replies
+       0.080s  radius 4: 4 for the request, 6 for replies
+
+    Transmissions  packets  requests  replies  errors
+      ann                2         3        0       0
+      bob                3         2        2       1
+      cat                2         1        1       0
+      dan                0         0        2       0
+      eve                0         1        1       0
+
+    Delivered 2 of 2 packets.
+    Carrying packets took 7 transmissions, discovery 13, and reporting breaks 1.
+
+The first packet waits while ann discovers a route. The second leaves at once, by a route through
+eve that no longer works, and bob saves it by going through cat. examples/valley.txt is a longer
+scenario, with a crash and a lost packet.
+
+Add `--trace` to see every transmission too, and who heard it. With no file, the program reads
+standard input. It exits with 0 even if packets were lost, with 1 for a mistake in the scenario, 2
+for a wrong option or a file that can't be read, and 3 for lost output. A closed pipe, as after
+`| head`, ends it quietly with 141.
+
+## Writing a scenario
+
+A scenario is made of these lines.
 
 | Line | Meaning |
 |-|-|
@@ -44,25 +90,21 @@ Distances are whole meters, and times whole milliseconds. `#` begins a comment. 
 be in any order. `range`, `lifetime` and `resends` may each come once, anywhere, and apply to every
 radio throughout. A scenario always gives the same result.
 
-A scenario can have at most 1,000,000 packets. All of its `send` lines are added up in the order
-they're written, even where the sender would be down. The first that takes the total over is a
-mistake, and nothing is simulated:
-
-    routes: line 3: a scenario can have at most 1,000,000 packets
-
 ## What the radios do
 
 - **Discover.** A sender with no route floods a request 1 hop, then 2, 4, 8 and so on. Each relay
   adds its name. The target replies, and so does a relay that knows the rest of the way.
 - **Overhear.** Whoever hears a request, a reply, an error or a packet learns its route, in both
-  directions from the speaker. It only believes the route up to a link that it knows broke, unless
-  that very message has crossed the link. Only the radio that asked believes all of a reply, when
-  that arrives.
+  directions from the speaker.
 - **Salvage.** A relay whose hop fails cuts its routes at that link, tells the sender, and sends the
   packet on by another route that it remembers. If it has none, the packet is dropped.
+- **Distrust.** A radio only believes a route up to a link that it knows broke, unless that very
+  message has crossed the link, or is the reply to its own discovery.
+- **Warn.** A sender saves word of the links that have failed its packets. Its next discovery warns
+  of them, so that relays cut their routes there before they answer.
 
-Those rules are in src/radio.stet, and the network is in src/network.stet. A transmission takes 10ms
-and reaches every running radio in range, with no noise or collisions. NOTES.md has the details.
+A transmission takes 10ms and reaches every running radio in range, with no noise or collisions.
+NOTES.md has the exact rules.
 
 ## Two cures for stale routes
 
@@ -117,105 +159,70 @@ the order written. On a radio that's down it does nothing.
 
 ## What's proved, and what's tested
 
-Proved of one radio, whatever it hears and in whatever order. Most of the claims are on
-`Radio.handle`.
-- **No loops.** No route, carried or remembered, names a radio twice.
-- **Breaks.** Right after a radio learns of a broken link, from its own failed hop, an error or a
-  request's warning, none of its routes crosses that link in either direction. Until it crashes or
-  is told to forget, it remembers no way across that link again, unless it hears a message that has
-  crossed the link, or a reply that offers the link arrives at it as the radio that asked. That
-  reply may be stale, so a radio can go back to a broken link.
-- **Memory.** A radio learns the route of every request, reply, error and packet that it hears, and
-  makes up no others. It stops short only at a link that the same message calls broken, or at a link
-  that it still distrusts. Until it crashes or is told to forget, it only cuts a route at a link
-  that has expired or that it learns is broken, and keeps the part before.
-- **Age.** A route keeps its age, even when a break or expiry cuts it, unless the radio hears a
-  message that teaches that route. What age it has then, and that the newest is chosen, are only
-  tested.
-- **Lifetime.** A link is renewed just when a message teaches it or the radio's own hop across it
-  works, each time for one lifetime. When the radio is told the time, it cuts its routes at exactly
-  the links whose time is up. That causes no transmission, distrust or warning, and ends no
-  distrust.
-- **Requests.** A radio forwards a request at most once between crashes, with just its name added,
-  and never past its radius. It does forward or answer a new request that hasn't passed through it
-  and has hops left.
-- **Replies.** A reply names the flood whose request the radio has just heard, whether it answers as
-  the target or from memory. One that it passes on still names the same flood. A reply from memory
-  offers a way that the radio remembers.
-- **Sending.** A packet leaves its sender by a shortest remembered route. As soon as a radio has a
-  route to a destination, however it learned that, its search ends and the waiting packets leave.
-- **Salvage.** A relay whose hop fails salvages the packet whenever it remembers a way on that
-  avoids the broken link and the radios that the packet has passed, and takes a shortest one. The
-  new route has the same destination, and still begins with those radios. Salvaged or not, the relay
-  sends an error back the way that the packet came, which tells truly whether it dropped the packet.
-- **Resending.** A sender tries a packet again in exactly two cases. Either its first hop fails,
-  which uses up no resend. Or an error addressed to the sender says that it was dropped, and it has
-  a resend left, which that uses up. A packet never has more resends than are allowed, and has none
-  once its sender has crashed.
-- **Warnings.** The first request of a discovery warns of exactly the links that the sender knows
-  have failed its packets since its last discovery, crash or `forget`, including its own first hops.
-- **Crashes.** A crash erases a radio's routes, searches, seen requests and pending warnings. Its
-  discoveries never reuse a number.
-- **Forgetting.** A `forget` leaves a radio with no route, distrust or pending warning, so what it
-  later sends by, salvages by or replies from memory with has been learned since. It transmits
-  nothing, and leaves the radio's searches, waiting packets, resends and seen requests as they were.
-- **No silent loss.** A radio keeps each packet that it's given, transmits it, or notes why it's
-  lost. It notes a delivery exactly when a packet reaches it as the end of its route.
+The compiler proves these things of a single radio, whatever it hears and in whatever order:
+- No route that it sends or remembers names a radio twice.
+- When it learns of a broken link, it cuts every remembered route there. It remembers no way across
+  that link again until a message crosses it, the reply to its own discovery offers it, or the radio
+  crashes or forgets.
+- It forwards each request at most once between crashes.
+- It remembers the routes that it hears, as far as it trusts them, and makes up no others.
+- It sends a packet by a shortest route that it remembers. As a relay whose hop fails, it sends an
+  error back, and salvages the packet whenever it remembers a way that avoids the radios passed.
+- It never loses a packet without saying why, and only calls one delivered at the end of its route.
+- It keeps each link for exactly one lifetime from its last renewal, and resends a packet only on
+  word that it was dropped, no more often than is allowed.
+- A `forget` wipes its routes, distrust and saved warnings, and leaves its other work as it was.
 
-Those proofs stop at the radio: it's handed an event, and answers with transmissions, timers and
-notes. That the network hands it the right settings and events, tells it the time before each event
-and `show`, and carries out its answers, is only tested. Nothing proves that a packet gets through.
+It's also proved that no accepted scenario has more than 1,000,000 packets. The claims on
+`Radio.handle`, in src/radio.stet, give the exact terms and some finer rules.
 
-Also proved:
-- **The limit.** No scenario that's accepted has more than 1,000,000 packets, and packets are only
-  refused as too many if they'd take the total over that. How many a series has, and which line is
-  reported, are only tested.
-- **The cost of replies.** Recording a reply's transmission adds one to the flood that it names, and
-  to no other. That each one is recorded, and printed on that flood's line, is only tested.
+The network is only tested: who hears what and when, and that each radio is told the right events
+and the time. So nothing proves that a packet gets through. Tests on random scenarios check that one
+does in a still network, that streams recover from stale routes, that idle radios are silent, and
+that no packet arrives twice. They also compare the costs with the trace, and the radios' memories
+and their choice among equally short routes with a plain model. The timing of a search, the reading
+of a scenario, the report's words and the exit codes are only tested on examples. The proofs don't
+rule out a panic, or a run that never ends.
 
-Only tested, on examples and on random scenarios with jumps, walks and crashes:
-- Radios are silent without traffic.
-- Each try of a packet ends once, matches what went over the air, and never revisits a radio.
-- A packet is resent only after its last try was dropped, and never arrives twice.
-- Who hears each transmission, why a hop broke, and that relays' transmissions take 10ms.
-- Across a whole run, what the radios remember after each break, crash and `forget` and as links
-  expire, and each route that they choose, agree with a plain model that reads the trace
-  (src/memories.tests). That covers the order of their routes' ages, which of two routes stays after
-  a cut, and that the newest of equally short ones is chosen.
-- A `forget` cuts off no transmission, and does nothing to a radio that's down.
-- Each flood's line in the report counts just the replies that answer it, going by their timing,
-  even those that a crash cuts off (src/replies.tests).
-- The costs of each radio, and of each flood's request. They're compared with the trace only in runs
-  without crashes, since a transmission that's cut off isn't traced.
-- In a network where nothing moves or crashes, a packet arrives exactly if a chain of radios leads
-  to its destination, even if radios forget.
-- Once nothing moves, crashes or forgets any more, steady streams recover from their stale routes,
-  with or without a lifetime and resends. The random ones have a packet every 10ms to 70ms, or every
-  20s to 60s. Recovery isn't promised before then: a sender that's told to forget again and again
-  may keep relearning a broken link. One network is known in which a stream never recovers, with a
-  lifetime. It was built by hand, and is in examples/relapse.txt and NOTES.md.
+`stet prove --thorough` checks the proofs, and `stet test --thorough --scripts` runs the tests.
 
-Only tested, on examples:
-- How a search starts, widens, waits and gives up, and that its later requests repeat its warnings.
-- The route that a reply carries, and that the target answers every copy of a request.
-- Reading the scenario, the report's words and the exit codes.
+## Limits
 
-Checked at run time: that an envelope's hop is on its route, that a radio isn't handed a packet for
-itself, and any index or arithmetic that isn't proved safe. The proofs are about calls that return,
-so they don't rule out a panic there. That a run ends at all is only tested.
+The radios' rules have these weaknesses:
+- **A stream may never recover.** A radio can't tell whether the reply to its own discovery is
+  stale, so such replies can keep bringing a broken link back, even though nothing moves any more.
+  examples/relapse.txt shows that, with a lifetime. A sender that's told to forget again and again
+  may keep relearning a broken link too.
+- **Stale replies can make a packet wait for discovery after discovery,** if they keep offering a
+  first hop that fails. That uses up no resend.
+- **Salvage has no limit.** In a room of 64 radios whose gateway had crashed, one packet was
+  salvaged 62 times, and each of those sent an error back along the whole way.
+- **A saved warning never goes stale,** so it can cut a link that has long been working again.
 
-Without a lifetime or `forget`, radios keep every route that isn't cut, so a large, busy run slows.
-With every radio walking, 50 radios and 6,000 packets took about half a second, and 1,000 radios and
-1,200 packets took 20 seconds and 160 MB. Searching for an unreachable radio among 400 that all hear
-each other took half a second, and among 800, 2 seconds. A lifetime can make a run take twice as
-long. Resends take the time of the traffic that they add: with `resends 10`, 1,000 walking radios
-made over twice the transmissions, and took 80 seconds.
+A scenario can have at most 1,000,000 packets. All of its `send` lines are added up in the order
+they're written, even where the sender would be down. The first that takes the total over is a
+mistake, and nothing is simulated. The whole history is kept in memory, so a scenario within that
+limit can still need a lot. A million packets took 540 MB over one hop, 1.8 GB over 10 hops, and
+4.7 GB over 30.
 
-Two gateways are timed by scripts in test/, which allow each a minute:
-- **A crashed gateway** takes 14 seconds. 64 radios in one room each send it a packet before it
-  crashes, and one after.
-- **A gateway that polls everyone** takes 11 seconds. One corner of a still grid of 30 by 30 radios
-  sends to all the others at once.
+Without a lifetime or `forget`, radios keep every route that isn't cut, so large, busy runs are
+slow, and so is a crowd that all search at once. These times will vary with your machine.
 
-The whole history is kept in memory, so a scenario within the limit can still need a lot. A million
-packets took 540 MB over one hop, 1.8 GB over 10 hops, and 4.7 GB over 30.
+| Scenario | Time |
+|-|-|
+| 50 walking radios send 6,000 packets. | half a second |
+| 1,000 walking radios send 1,200 packets. | 20 seconds, in 160 MB |
+| The same radios have `resends 10`, and make over twice the transmissions. | 80 seconds |
+| One of 400 radios in a room searches for one that's unreachable. | half a second |
+| One of 800 does the same. | 2 seconds |
+| 100 radios in a room each have a packet for one that's unreachable. | 11 seconds |
+| 64 radios in a room each send to a gateway, once before it crashes and once after. | 14 seconds |
+| A gateway at the corner of a still grid of 30 by 30 sends to all the others at once. | 11 seconds |
+
+A lifetime can make a run take twice as long. Scripts in test/ allow each gateway a minute.
+
+## Finding your way in the code
+
+Start at src/radio.stet, which hands each event to the part in src/radio/ that has its rule. Each
+part's tests are beside it. src/network.stet carries the radios' transmissions, src/scenario.stet
+reads the input, and src/report.stet writes the output.

@@ -11,8 +11,14 @@ echo 'nonsense' | "$PROGRAM" 2> err || code=$?
 test "$code" = 1
 grep -q '^routes: line 1: ' err
 
-# The example that README.md describes.
-"$PROGRAM" "$(dirname "$0")/../examples/valley.txt" > out
+# README.md shows this example, and all that it prints.
+top="$(dirname "$0")/.."
+{ cat "$top/examples/detour.txt"; "$PROGRAM" "$top/examples/detour.txt"; } | grep . > shown
+sed -n '/^## Running/,/^## Writing/s/^    //p' "$top/README.md" > quoted
+grep -vE '^(stet|tmp/main) ' quoted | diff - shown
+
+# The longer example.
+"$PROGRAM" "$top/examples/valley.txt" > out
 grep -q '5.020s  bob salvages it, by ann > bob > cat > dan$' out
 grep -qx 'Delivered 4 of 5 packets.' out
 
