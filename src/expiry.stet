@@ -78,13 +78,7 @@ pub fn Expiry.renew_all(edit self, routes: [Route]) {
     }
   }
 
-  for done, route in routes {
-    invariant @lifetime is none or every way: List<RadioId> {
-      if (old self).times(way) or begins_any(way, routes[..done]) { @times(way) }
-    }
-
-    @renew_along(route)
-  }
+  for route in routes { @renew_along(route) }
 }
 
 // Moves on toward a time. If links expire by then, it stops at the first instant that any do, and

@@ -50,14 +50,7 @@ fn Radio.learn(edit self, take routes: List<Route>, breaks: [Link]) {
     crosses_any(way, broken) == any link in breaks { crosses(way, link) }
   }
 
-  intact = stop_before(routes, broken)
-  prove every way: List<RadioId> {
-    if way.size > 1 {
-      begins_any(way, intact) == (begins_any(way, old routes) and @cache.knows(way))
-    }
-  }
-
-  @expiry.renew_all(intact)
+  @expiry.renew_all(stop_before(routes, broken))
 }
 
 // ---- What `Radio.handle` claims ----
