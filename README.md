@@ -167,10 +167,11 @@ The compiler proves these things of a single radio, whatever it hears and in wha
 - It forwards each request at most once between crashes.
 - It remembers the routes that it hears, as far as it trusts them, and makes up no others.
 - It sends a packet by a shortest route that it remembers. As a relay whose hop fails, it sends an
-  error back, and salvages the packet whenever it remembers a way that avoids the radios passed.
+  error back, and salvages the packet whenever it remembers another way that avoids the radios that
+  the packet has passed.
 - It never loses a packet without saying why, and only calls one delivered at the end of its route.
-- It keeps each link for exactly one lifetime from its last renewal, and resends a packet only on
-  word that it was dropped, no more often than is allowed.
+- Going by the time that it's told, a link expires exactly one lifetime after its last renewal.
+- It resends a packet only on word that it was dropped, and no more often than is allowed.
 - A `forget` wipes its routes, distrust and saved warnings, and leaves its other work as it was.
 
 It's also proved that no accepted scenario has more than 1,000,000 packets. The claims on
